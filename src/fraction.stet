@@ -1,0 +1,85 @@
+// Exact fractions of any size. Every number in a carton is one, so that three thirds of a wall are
+// exactly as long as the wall.
+import big { Integer }
+
+// It's always in lowest terms with a positive denominator, so `==` compares values.
+pub type Fraction { pub readonly numerator: Integer, pub readonly denominator: Integer }
+
+const min_printed_places = 6
+
+pub fn Fraction.whole(n: Int) -> Fraction {
+  Fraction { numerator: Integer.from_int(n), denominator: Integer.from_int(1) }
+}
+
+// Reads a number such as 12, 0.45 or -3.
+pub fn Fraction.parse(text: Str) -> Fraction? {
+  (whole, after_point) = text.cut('.')
+  if not is_digits(whole.trim_prefix("-")) { return none }
+  if after_point is some(digits) and not is_digits(digits) { return none }
+
+  places = after_point else ""
+  numerator = try Integer.parse_decimal(whole + places, max_digits: text.size)
+  lowest_terms(numerator, Integer.from_int(10).pow(places.size))
+}
+
+fn is_digits(text: Str) -> Bool { not text.is_empty() and text.bytes.all(b => b.is_digit()) }
+
+fn lowest_terms(numerator: Integer, denominator: Integer) -> Fraction {
+  require not denominator.is_zero()
+
+  common = numerator.magnitude.gcd(denominator.magnitude).to_integer().mul_int(denominator.sign())
+  Fraction {
+    numerator: divide_exactly(numerator, common),
+    denominator: divide_exactly(denominator, common),
+  }
+}
+
+pub fn divide_exactly(multiple: Integer, divisor: Integer) -> Integer {
+  claim result.value() * divisor.value() == multiple.value()
+
+  division = multiple.div_rem_truncated(divisor) else panic("the divisor isn't zero")
+  if not division.remainder.is_zero() { panic("the divisor leaves no remainder") }
+  division.quotient
+}
+
+pub fn Fraction.sign(self) -> Int { @numerator.sign() }
+
+pub fn Fraction.neg(self) -> Fraction { Fraction { ..self, numerator: @numerator.neg() } }
+
+pub fn Fraction.add(self, other: Fraction) -> Fraction {
+  numerator = @numerator.mul(other.denominator).add(other.numerator.mul(@denominator))
+  lowest_terms(numerator, @denominator.mul(other.denominator))
+}
+
+pub fn Fraction.sub(self, other: Fraction) -> Fraction { @add(other.neg()) }
+
+pub fn Fraction.mul(self, other: Fraction) -> Fraction {
+  lowest_terms(@numerator.mul(other.numerator), @denominator.mul(other.denominator))
+}
+
+// Returns none if `other` is zero.
+pub fn Fraction.div(self, other: Fraction) -> Fraction? {
+  if other.sign() == 0 { return none }
+  lowest_terms(@numerator.mul(other.denominator), @denominator.mul(other.numerator))
+}
+
+pub fn Fraction.is_less_than(self, other: Fraction) -> Bool { @sub(other).sign() < 0 }
+
+pub Fraction is Shown {
+  fn text(self) -> Text { decimal_text(@numerator, @denominator) }
+}
+
+// Writes a quotient as a decimal. It has enough places that two different numerators over the same
+// denominator never look alike.
+pub fn decimal_text(numerator: Integer, denominator: Integer) -> Text {
+  places = max(min_printed_places, denominator.decimal().size)
+  scaled = numerator.mul(Integer.from_int(10).pow(places)).div_rounded(denominator, :half_even)
+    else panic("a denominator isn't zero")
+
+  var digits = scaled.abs().decimal().pad_start(places + 1, '0')
+  digits.insert(digits.size - places, ".")
+  while digits.ends_with("0") { _ = digits.pop() }
+
+  sign = if scaled.negative { "-" } else { "" }
+  sign + digits.trim_suffix(".")
+}
