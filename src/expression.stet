@@ -1,0 +1,125 @@
+// The formulas that give sizes: how they're read, and what they come to.
+import ./fault { Fault }
+import ./fraction { Fraction }
+import ./tokens { Name, Tokens }
+
+table Operator | symbol: Str {
+  add          | "+"
+  subtract     | "-"
+  multiply     | "*"
+  divide       | "/"
+}
+
+type Function = min | max
+
+// An operator and its right operand.
+data Step { at: Size, operator: Operator, operand: Expression }
+
+// A run such as a + b - c is one flat chain, so that a long one doesn't make a deep tree.
+pub type Expression =
+  | number(Fraction)
+  | name(Name)
+  | negated(Expression)
+  | chain(Expression, List<Step>)
+  | call(Function, Expression, List<Expression>)
+
+pub fn parse(edit tokens: Tokens) -> Expression {
+  parse_sum(edit tokens) catch TooDeep(_) {
+    fail Fault { at: tokens.offset(), message: "this formula is nested too deeply" }
+  }
+}
+
+fn parse_sum(edit tokens: Tokens) -> Expression {
+  first = parse_product(edit tokens)
+  var steps = List<Step>()
+  while eat_operator(edit tokens, [:add, :subtract]) is some((at, operator)) {
+    steps.push(Step { at, operator, operand: parse_product(edit tokens) })
+  }
+
+  if steps.is_empty() { first } else { :chain(first, steps) }
+}
+
+fn parse_product(edit tokens: Tokens) -> Expression {
+  first = parse_factor(edit tokens)
+  var steps = List<Step>()
+  while eat_operator(edit tokens, [:multiply, :divide]) is some((at, operator)) {
+    steps.push(Step { at, operator, operand: parse_factor(edit tokens) })
+  }
+
+  if steps.is_empty() { first } else { :chain(first, steps) }
+}
+
+fn eat_operator(edit tokens: Tokens, operators: [Operator]) -> (Size, Operator)? {
+  at = tokens.offset()
+  for operator in operators {
+    if tokens.eat(operator.symbol) { return (at, operator) }
+  }
+
+  none
+}
+
+fn parse_factor(edit tokens: Tokens) -> Expression {
+  max_depth 1000  // This keeps the stack from overflowing.
+
+  if tokens.eat("-") { return :negated(parse_factor(edit tokens)) }
+
+  if tokens.eat("(") {
+    inner = parse_sum(edit tokens)
+    tokens.demand(")")
+    return inner
+  }
+
+  at = tokens.offset()
+  if tokens.eat_number() is some(text) {
+    number = Fraction.parse(text)
+      else fail Fault { at, message: "'{text}' isn't a number such as 12 or 0.45" }
+    return :number(number)
+  }
+
+  name = tokens.name("a number or a name")
+  if not tokens.eat("(") { return :name(name) }
+
+  function = Function.from_name(name.text)
+    else fail Fault { at, message: "'{name.text}' isn't a function; there are min and max" }
+  first = parse_sum(edit tokens)
+  var rest = List<Expression>()
+  while tokens.eat(",") { rest.push(parse_sum(edit tokens)) }
+  tokens.demand(")")
+
+  :call(function, first, rest)
+}
+
+pub fn Expression.evaluate(self, value_of: fn(Name) -> Fraction fails Fault) -> Fraction
+    fails Fault {
+  match self {
+    :number(number) => number
+    :name(name) => value_of(name)
+    :negated(inner) => inner.evaluate(value_of).neg()
+    :chain(first, steps) => {
+      var value = first.evaluate(value_of)
+      for step in steps { value = step.apply(value, step.operand.evaluate(value_of)) }
+      value
+    }
+    :call(function, first, rest) => {
+      var value = first.evaluate(value_of)
+      for argument in rest { value = function.apply(value, argument.evaluate(value_of)) }
+      value
+    }
+  }
+}
+
+fn Step.apply(self, left: Fraction, right: Fraction) -> Fraction {
+  match @operator {
+    :add => left.add(right)
+    :subtract => left.sub(right)
+    :multiply => left.mul(right)
+    :divide => left.div(right) else fail Fault { at: @at, message: "this divides by zero" }
+  }
+}
+
+fn Function.apply(self, left: Fraction, right: Fraction) -> Fraction {
+  match self {
+    :min => if right.is_less_than(left) { right } else { left }
+    :max => if left.is_less_than(right) { right } else { left }
+  }
+}
