@@ -1,0 +1,46 @@
+fn refusal(source: Str) -> Text {
+  _ = parse(source) catch fault { return "{fault.at}: {fault.message}" }
+  "accepted"
+}
+
+expect parse("  # nothing but a comment").is_empty()
+
+test "a value has a kind and a name" {
+  [:value(a), :value(b), :value(c)] =
+    parse("param width = 1 let b = 2\nallowance c = 3") else panic("there are three values")
+  expect (a.kind, b.kind, c.kind) == (ValueKind.parameter, ValueKind.constant, ValueKind.allowance)
+  expect a.name == Name { text: "width", at: 6 }
+}
+
+test "a piece's properties come in any order, and commas are optional" {
+  [:piece(piece)] = parse(" flap glue \{ height: 9 width: 1 + 2 allow fold + wrap, }")
+    else panic("there's one piece")
+  expect piece.at == 1 and piece.kind == :flap and piece.name.text == "glue"
+  expect piece.width.allowances.map(name => name.text).join(" ") == "fold wrap"
+  expect piece.height.allowances.is_empty()
+}
+
+test "a crease names two edges" {
+  [:crease(crease)] =
+    parse("crease lid.top inset [1, 2] to tuck.bottom") else panic("there's one crease")
+  expect crease.first.piece.text == "lid" and crease.first.side == :top
+  expect crease.first.inset is some((start, end)) and start.at == 22 and end.at == 25
+  expect crease.second.side == :bottom and crease.second.inset is none
+}
+
+test "bad syntax is refused at the place that's wrong" {
+  expect refusal("wall a").starts_with("0: expected param, let, allowance, panel, flap")
+  expect refusal("param = 3") == "6: expected a name, but found '='"
+  expect refusal("let a =\npanel")
+    == "8: expected a number or a name, but found the keyword 'panel'"
+  expect refusal("panel a \{ width: 1 }") == "0: panel 'a' needs a width and a height"
+  expect refusal("panel a \{ width: 1, width: 2 }") == "20: width is given twice"
+  expect refusal("panel a \{ depth: 1 }")
+    .starts_with("10: 'depth' isn't a property; there are width")
+  expect refusal("panel a \{ width: 1 allow 2 }")
+    == "25: expected an allowance's name, but found '2'"
+  expect refusal("panel a \{") == "9: expected a property or '}', but found the end of the file"
+  expect refusal("crease a.top b.top") == "13: expected 'to', but found 'b'"
+  expect refusal("crease a.up to b.top")
+    == "9: 'up' isn't a side; there are top, bottom, left and right"
+}
