@@ -1,0 +1,57 @@
+import ./testing
+
+// Returns the flat size of each piece, or else the fault.
+fn outcome(source: Str) -> Text {
+  design = evaluate(syntax.parse(source)) catch fault { return testing.summary(fault, source) }
+  design.pieces.map(p => "{p.name} {p.width.total()}x{p.height.total()}").join(", ")
+}
+
+test "allowances turn the thickness into extra length" {
+  source = `
+    param thickness = 0.6
+    param length = 80
+    let half = length / 2
+    allowance fold = thickness / 2
+    allowance wrap = 2 * fold + 0.1
+    panel front { width: length allow fold + fold + wrap, height: half }
+    flap length { width: half - fold, height: 10 allow wrap }
+    `
+  expect outcome(source) == "front 81.3x40, length 39.7x10.7"
+}
+
+test "a crease refers to its pieces by position" {
+  source = `
+    panel a { width: 9, height: 9 }
+    panel b { width: 9, height: 9 }
+    crease b.top inset [1, 2] to a.left inset 3
+    `
+  crease = evaluate(syntax.parse(source)).creases[0]
+  expect crease.first
+    == Edge { piece: 1, side: :top, inset: (Fraction.whole(1), Fraction.whole(2)) }
+  expect crease.second
+    == Edge { piece: 0, side: :left, inset: (Fraction.whole(3), Fraction.whole(3)) }
+}
+
+test "a name is declared once, before it's used" {
+  expect outcome("let a = a") == "1:9 no value named 'a' is declared before this"
+  expect outcome("let a = 1\nparam a = 2")
+    == "2:7 'a' is declared twice\n1:5 it's first declared here"
+  expect outcome(`panel a { width: 1, height: 1 } flap a { width: 1, height: 1 }`)
+    == "1:38 'a' is declared twice\n1:7 it's first declared here"
+  expect outcome("crease a.top to b.top")
+    == "1:8 no panel or flap named 'a' is declared before this"
+  expect outcome(`let a = 1 panel p { width: 1 allow a, height: 1 }`)
+    == "1:36 'a' isn't an allowance\n1:5 it's declared here"
+}
+
+test "a length that no carton could have is refused" {
+  expect outcome(`panel a { width: 2 - 2, height: 1 }`)
+    == "1:18 the width of 'a' is 0 mm, but has to be more than zero"
+  expect outcome(`panel a { width: 1, height: -1 }`)
+    == "1:29 the height of 'a' is -1 mm, but has to be more than zero"
+  expect outcome("param thickness = -0.5") == "1:19 the thickness is -0.5 mm, but can't be negative"
+  expect outcome("allowance fold = 0.3 - 0.5")
+    == "1:18 allowance 'fold' is -0.2 mm, but can't be negative"
+  expect outcome(`panel a { width: 1, height: 1 } crease a.top inset -1 to a.left`)
+    == "1:52 this inset is -1 mm, but can't be negative"
+}
