@@ -23,6 +23,8 @@ pub fn Dimension.total(self) -> Fraction {
   total
 }
 
+pub fn Design.edge_name(self, edge: Edge) -> Text { "{@pieces[edge.piece].name}.{edge.side.name}" }
+
 data Value { at: Size, kind: ValueKind, number: Fraction }
 data Member { at: Size, piece: Size }
 

@@ -1,0 +1,51 @@
+// Points and segments, in whole steps of a carton's grid. x runs to the right, and y runs up.
+import big { Integer }
+
+pub data Point { x: Integer, y: Integer }
+pub data Segment { from: Point, to: Point }
+
+// A number of quarter turns, counterclockwise.
+pub type Turn = Int where 0 <= it <= 3
+
+pub fn Point.of(x: Int, y: Int) -> Point {
+  Point { x: Integer.from_int(x), y: Integer.from_int(y) }
+}
+
+pub fn Point.add(self, other: Point) -> Point { Point { x: @x.add(other.x), y: @y.add(other.y) } }
+
+pub fn Point.sub(self, other: Point) -> Point { Point { x: @x.sub(other.x), y: @y.sub(other.y) } }
+
+// Turns the point about the origin.
+pub fn Point.turned(self, turn: Turn) -> Point {
+  match turn {
+    0 => self
+    1 => Point { x: @y.neg(), y: @x }
+    2 => Point { x: @x.neg(), y: @y.neg() }
+    else => Point { x: @y, y: @x.neg() }
+  }
+}
+
+pub fn Segment.reversed(self) -> Segment { Segment { from: @to, to: @from } }
+
+pub fn Segment.is_level_or_upright(self) -> Bool {
+  @from.y.compare(@to.y) == 0 or @from.x.compare(@to.x) == 0
+}
+
+pub spec fn Segment.length_squared(self) -> Int {
+  across = @to.x.value() - @from.x.value()
+  up = @to.y.value() - @from.y.value()
+  across * across + up * up
+}
+
+// Only a level or upright segment is sure to be a whole number of steps long.
+pub fn Segment.length(self) -> Integer {
+  require @is_level_or_upright()
+  claim result.value() >= 0 and result.value() * result.value() == @length_squared()
+
+  @to.x.sub(@from.x).add(@to.y.sub(@from.y)).abs()
+}
+
+expect Point.of(2, 1).turned(1) == Point.of(-1, 2)
+expect Point.of(2, 1).turned(2) == Point.of(2, 1).turned(1).turned(1)
+expect Point.of(2, 1).turned(3).turned(1) == Point.of(2, 1)
+expect Segment { from: Point.of(2, 9), to: Point.of(2, -1) }.length() == Integer.from_int(10)

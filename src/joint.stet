@@ -1,0 +1,75 @@
+// Finds the two edges that a crease joins, and refuses them unless they're the same length.
+import big { Integer }
+import ./design { Crease, Design, Edge, Piece }
+import ./fault { Fault, Remark }
+import ./geometry { Point, Segment }
+import ./grid { Grid }
+import ./shape { Shape }
+import ./syntax { Side }
+
+// The stretch of a piece's side that folds. It runs counterclockwise, in the piece's own frame.
+pub data Hinge { piece: Size, side: Side, line: Segment }
+
+pub type Joint { pub readonly first: Hinge, pub readonly second: Hinge }
+  claim @first.line.length_squared() == @second.line.length_squared()
+
+fn Joint.of(first: Hinge, second: Hinge) -> Joint? {
+  claim (result is none) == (first.line.length_squared() != second.line.length_squared())
+  claim if result is some(joint) { joint.first == first and joint.second == second }
+
+  if first.line.length().compare(second.line.length()) != 0 { return none }
+  Joint { first, second }
+}
+
+pub fn Joint.new(crease: Crease, design: Design, grid: Grid) -> Joint {
+  first = find_hinge(crease.first, crease, design, grid)
+  second = find_hinge(crease.second, crease, design, grid)
+  Joint.of(first, second) else {
+    lengths = "{grid.mm(first.line.length())} mm and {grid.mm(second.line.length())} mm"
+    fail Fault {
+      at: crease.at,
+      message: "this crease joins edges of different lengths, {lengths}",
+      notes: explain(crease.first, design, grid) + explain(crease.second, design, grid),
+    }
+  }
+}
+
+fn find_hinge(edge: Edge, crease: Crease, design: Design, grid: Grid) -> Hinge {
+  whole = Shape(design.pieces[edge.piece], grid).edge(edge.side)
+
+  // Going counterclockwise, the top starts at its right end, and the left side at its top end.
+  (low, high) = (grid.steps(edge.inset.0), grid.steps(edge.inset.1))
+  (at_start, at_end) = if edge.side is :bottom | :right { (low, high) } else { (high, low) }
+  if at_start.add(at_end).compare(whole.length()) >= 0 {
+    message = "the inset leaves nothing of {design.edge_name(edge)} to fold"
+    fail Fault { at: crease.at, message, notes: explain(edge, design, grid) }
+  }
+
+  from = whole.from.add(along(edge.side, at_start))
+  to = whole.to.sub(along(edge.side, at_end))
+  Hinge { piece: edge.piece, side: edge.side, line: Segment { from, to } }
+}
+
+fn along(side: Side, distance: Integer) -> Point {
+  Point { x: distance, y: Integer.from_int(0) }.turned(Int(side))
+}
+
+// Points to the edge's piece, with the sum that gives the edge's length.
+fn explain(edge: Edge, design: Design, grid: Grid) -> List<Remark> {
+  piece = design.pieces[edge.piece]
+  is_level = edge.side is :bottom | :top
+  dimension = if is_level { piece.width } else { piece.height }
+
+  var sum = "{if is_level { "width" } else { "height" }} {grid.mm(grid.steps(dimension.nominal))}"
+  for allowance in dimension.allowances {
+    sum.add(" + {allowance.name} {grid.mm(grid.steps(allowance.length))}")
+  }
+
+  if dimension.allowances.is_empty() { sum.add(" with no allowance") }
+
+  inset = grid.steps(edge.inset.0.add(edge.inset.1))
+  if not inset.is_zero() { sum.add(" - inset {grid.mm(inset)}") }
+
+  length = Shape(piece, grid).edge(edge.side).length().sub(inset)
+  [Remark { at: piece.at, message: "{design.edge_name(edge)} is {grid.mm(length)} mm: {sum}" }]
+}
