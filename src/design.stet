@@ -23,6 +23,13 @@ pub fn Dimension.total(self) -> Fraction {
   total
 }
 
+pub fn Piece.title(self) -> Text { "{@kind.name} '{@name}'" }
+
+// Returns the notes that point to the piece.
+pub fn Piece.declaration(self) -> List<Remark> {
+  [Remark { at: @at, message: "{@title()} is declared here" }]
+}
+
 pub fn Design.edge_name(self, edge: Edge) -> Text { "{@pieces[edge.piece].name}.{edge.side.name}" }
 
 data Value { at: Size, kind: ValueKind, number: Fraction }

@@ -1,0 +1,74 @@
+import ./design as designs
+import ./syntax
+import ./testing
+
+// Returns each piece's corners, starting with its own bottom left, or else the fault.
+fn outcome(lines: [Str]) -> Text {
+  source = lines.join("\n")
+  design = designs.evaluate(syntax.parse(source))
+  grid = Grid.fitting(design)
+  layout = unfold(design, grid) catch fault { return testing.summary(fault, source) }
+
+  layout.outlines
+    .map(corners => corners.map(corner => "{grid.mm(corner.x)},{grid.mm(corner.y)}").join(" "))
+    .join("; ")
+}
+
+fn panel(name: Str, width: Int, height: Int) -> Text {
+  "panel {name} \{ width: {width}, height: {height} }"
+}
+
+test "a piece is turned to lie against its crease" {
+  wall = panel("wall", 4, 4)
+  tab = `flap tab { width: 4, height: 1 }`
+  square = "0,0 4,0 4,4 0,4"
+  expect outcome([wall, tab, "crease wall.top to tab.bottom"]) == "{square}; 0,4 4,4 4,5 0,5"
+  expect outcome([wall, tab, "crease wall.left to tab.bottom"]) == "{square}; 0,0 0,4 -1,4 -1,0"
+  expect outcome([wall, tab, "crease wall.bottom to tab.bottom"]) == "{square}; 4,0 0,0 0,-1 4,-1"
+  expect outcome([wall, tab, "crease tab.bottom to wall.right"]) == "{square}; 4,4 4,0 5,0 5,4"
+}
+
+test "the first panel stays put, and creases may come in any order" {
+  expect outcome([
+    `flap tab { width: 1, height: 1 }`,
+    panel("a", 4, 2),
+    panel("b", 2, 3),
+    "crease b.top inset [1, 0] to tab.bottom",
+    "crease a.right to b.bottom",
+  ]) == "7,1 7,0 8,0 8,1; 0,0 4,0 4,2 0,2; 4,2 4,0 7,0 7,2"
+}
+
+fn four_squares(last_crease: Str) -> Text {
+  outcome([
+    panel("a", 1, 1),
+    panel("b", 1, 1),
+    panel("c", 1, 1),
+    panel("d", 1, 1),
+    "crease a.right to b.left",
+    "crease b.top to c.bottom",
+    "crease c.left to d.right",
+    last_crease,
+  ])
+}
+
+test "creases may form a loop, if it closes on the flat sheet" {
+  expect four_squares("crease d.bottom to a.top").ends_with("; 0,1 1,1 1,2 0,2")
+  expect four_squares("crease d.top to a.top") == """
+    8:1 d.top and a.top can't fold together, since other creases lay them in different places
+    4:1 panel 'd' is declared here
+    1:1 panel 'a' is declared here
+    """
+}
+
+test "a piece can't be creased to itself" {
+  expect outcome([panel("a", 1, 1), "crease a.top to a.{each("top", "bottom")}"])
+    == "2:1 this crease joins panel 'a' to itself\n1:1 panel 'a' is declared here"
+}
+
+test "every piece has to be joined to the first panel" {
+  expect outcome([""]) == "1:1 a carton needs at least one panel"
+  expect outcome([`flap a { width: 1, height: 1 }`]) == "1:1 a carton needs at least one panel"
+  expect outcome([panel("a", 1, 1), panel("b", 1, 1), panel("c", 1, 1), "crease b.top to c.top"])
+    == "2:1 no creases join panel 'b' to panel 'a', so it would fall out\n"
+      + "1:1 panel 'a' is declared here"
+}
