@@ -15,6 +15,26 @@ pub fn Point.add(self, other: Point) -> Point { Point { x: @x.add(other.x), y: @
 
 pub fn Point.sub(self, other: Point) -> Point { Point { x: @x.sub(other.x), y: @y.sub(other.y) } }
 
+pub fn Point.dot(self, other: Point) -> Integer { @x.mul(other.x).add(@y.mul(other.y)) }
+
+// Returns the bottom left corner of the box around both points.
+pub fn Point.lowest(self, other: Point) -> Point {
+  Point { x: lesser(@x, other.x), y: lesser(@y, other.y) }
+}
+
+// Returns the top right corner of the box around both points.
+pub fn Point.highest(self, other: Point) -> Point {
+  Point { x: greater(@x, other.x), y: greater(@y, other.y) }
+}
+
+fn lesser(a: Integer, b: Integer) -> Integer {
+  if a.compare(b) <= 0 { a } else { b }
+}
+
+fn greater(a: Integer, b: Integer) -> Integer {
+  if a.compare(b) >= 0 { a } else { b }
+}
+
 // Turns the point about the origin.
 pub fn Point.turned(self, turn: Turn) -> Point {
   match turn {

@@ -1,0 +1,52 @@
+// A carton laid flat, with no piece on top of another. Only a Sheet can be drawn.
+import ./design { Design }
+import ./fault { Fault }
+import ./geometry { Segment }
+import ./grid { Grid }
+import ./layout
+import ./outline { Outline, lie_apart }
+
+// The outlines are in the same order as the design's pieces.
+pub type Sheet { pub readonly outlines: List<Outline>, pub readonly folds: List<Segment> }
+  claim none_overlap(@outlines)
+
+spec fn none_overlap(outlines: [Outline]) -> Bool {
+  every later in 0..outlines.size {
+    every earlier in 0..later { are_apart(outlines[earlier], outlines[later]) }
+  }
+}
+
+spec fn are_apart(a: Outline, b: Outline) -> Bool {
+  lie_apart(a.corners, b.corners) or lie_apart(b.corners, a.corners)
+}
+
+pub fn Sheet.new(design: Design, grid: Grid) -> Sheet {
+  claim if succeeds {
+    result.outlines.size == design.pieces.size and result.folds.size == design.creases.size
+  }
+
+  unfolded = layout.unfold(design, grid)
+  outlines = unfolded.outlines.map(corners => Outline(corners))
+  if find_overlap(outlines) is some((earlier, later)) {
+    (under, over) = (design.pieces[earlier], design.pieces[later])
+    fail Fault {
+      at: over.at,
+      message: "{over.title()} overlaps {under.title()} when the carton is laid flat",
+      notes: under.declaration(),
+    }
+  }
+
+  Sheet { outlines, folds: unfolded.folds }
+}
+
+fn find_overlap(outlines: [Outline]) -> (Size, Size)? {
+  claim if result is none { none_overlap(outlines) }
+
+  for later in 0..outlines.size {
+    for earlier in 0..later {
+      if not outlines[earlier].is_clear_of(outlines[later]) { return (earlier, later) }
+    }
+  }
+
+  none
+}

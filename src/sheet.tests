@@ -1,0 +1,50 @@
+import ./design as designs
+import ./syntax
+import ./testing
+
+fn outcome(source: Str) -> Text {
+  design = designs.evaluate(syntax.parse(source))
+  _ = Sheet(design, Grid.fitting(design)) catch fault { return testing.summary(fault, source) }
+  "accepted"
+}
+
+// Two flaps share the top of a wall. The first takes a third of it, and the second starts at
+// `start`.
+fn two_flaps(start: Str) -> Text {
+  """
+    panel wall \{ width: 100, height: 30 }
+    flap one \{ width: 100 / 3, height: 10 }
+      flap two \{ width: 100 - {start}, height: 20 }
+    crease wall.top inset [0, 200 / 3] to one.bottom
+    crease wall.top inset [{start}, 0] to two.bottom
+    """
+}
+
+test "pieces may touch" {
+  expect outcome(two_flaps(each("100 / 3", "34"))) == "accepted"
+}
+
+test "the least overlap is refused, and points to both pieces" {
+  expect outcome(two_flaps(each("0", "33", "33.333333333333333333333333333333"))) == """
+    3:3 flap 'two' overlaps flap 'one' when the carton is laid flat
+    2:1 flap 'one' is declared here
+    """
+}
+
+test "an allowance can be what makes pieces overlap" {
+  (thickness, expected) = each(("0", "accepted"), ("0.1", "7:1 flap 'tab' overlaps panel 'back'"))
+  source = """
+    param thickness = {thickness}
+    allowance fold = thickness
+    panel base \{ width: 40, height: 40 }
+    panel back \{ width: 40, height: 10 }
+    panel side \{ width: 40, height: 10 }
+    panel ear \{ width: 10, height: 5 }
+    flap tab \{ width: 10 allow fold, height: 5 }
+    crease base.top to back.bottom
+    crease base.right to side.bottom
+    crease side.left to ear.bottom
+    crease ear.top inset [0, 0] to tab.bottom inset [fold, 0]
+    """
+  expect outcome(source).starts_with(expected)
+}
