@@ -4,6 +4,9 @@ import big { Integer }
 pub data Point { x: Integer, y: Integer }
 pub data Segment { from: Point, to: Point }
 
+// Only a piece's level and upright sides can be creased, and pieces only turn by quarters.
+pub type Fold = Segment where it.is_level_or_upright()
+
 // A number of quarter turns, counterclockwise.
 pub type Turn = Int where 0 <= it <= 3
 
@@ -35,6 +38,12 @@ fn greater(a: Integer, b: Integer) -> Integer {
   if a.compare(b) >= 0 { a } else { b }
 }
 
+// Orders points from left to right, and then upward. Along any one line, that's their order on it.
+pub fn Point.is_before(self, other: Point) -> Bool {
+  across = @x.compare(other.x)
+  across < 0 or (across == 0 and @y.compare(other.y) < 0)
+}
+
 // Turns the point about the origin.
 pub fn Point.turned(self, turn: Turn) -> Point {
   match turn {
@@ -47,8 +56,27 @@ pub fn Point.turned(self, turn: Turn) -> Point {
 
 pub fn Segment.reversed(self) -> Segment { Segment { from: @to, to: @from } }
 
+// Returns the segment with its earlier end first.
+pub fn Segment.forward(self) -> Segment {
+  if @to.is_before(@from) { @reversed() } else { self }
+}
+
 pub fn Segment.is_level_or_upright(self) -> Bool {
   @from.y.compare(@to.y) == 0 or @from.x.compare(@to.x) == 0
+}
+
+// Whether the two have more than a single point in common.
+pub fn Segment.runs_along(self, fold: Fold) -> Bool {
+  is_same_level = are_equal(@from.y, @to.y, fold.from.y, fold.to.y)
+  is_same_upright = are_equal(@from.x, @to.x, fold.from.x, fold.to.x)
+  if not is_same_level and not is_same_upright { return false }
+
+  (mine, other) = (@forward(), fold.forward())
+  mine.from.is_before(other.to) and other.from.is_before(mine.to)
+}
+
+fn are_equal(a: Integer, b: Integer, c: Integer, d: Integer) -> Bool {
+  a.compare(c) == 0 and a.compare(b) == 0 and a.compare(d) == 0
 }
 
 pub spec fn Segment.length_squared(self) -> Int {

@@ -1,13 +1,13 @@
 // Unfolds a carton: the first panel stays put, and each crease lays its other piece beside it.
 import ./design { Crease, Design }
 import ./fault { Fault, Remark }
-import ./geometry { Point, Segment, Turn }
+import ./geometry { Fold, Point, Segment, Turn }
 import ./grid { Grid }
 import ./joint { Hinge, Joint }
 import ./shape { Shape }
 
 // There's an outline for each of the design's pieces, and a fold for each of its creases.
-pub data Layout { outlines: List<List<Point>>, folds: List<Segment> }
+pub data Layout { outlines: List<List<Point>>, folds: List<Fold> }
 
 // A piece is turned about its own origin, and then shifted.
 data Placement { turn: Turn, shift: Point }
@@ -26,7 +26,7 @@ pub fn unfold(design: Design, grid: Grid) -> Layout {
   joints = design.creases.map(crease => Joint(crease, design, grid))
   placements = place_pieces(design, joints)
 
-  var folds = List<Segment>()
+  var folds = List<Fold>()
   for i, joint in joints {
     // Where creases form a loop, the last one finds both of its pieces already placed.
     fold = placements[joint.first.piece].segment(joint.first.line)

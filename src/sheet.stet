@@ -1,13 +1,13 @@
 // A carton laid flat, with no piece on top of another. Only a Sheet can be drawn.
 import ./design { Design }
 import ./fault { Fault }
-import ./geometry { Segment }
+import ./geometry { Fold }
 import ./grid { Grid }
 import ./layout
 import ./outline { Outline, lie_apart }
 
 // The outlines are in the same order as the design's pieces.
-pub type Sheet { pub readonly outlines: List<Outline>, pub readonly folds: List<Segment> }
+pub type Sheet { pub readonly outlines: List<Outline>, pub readonly folds: List<Fold> }
   claim none_overlap(@outlines)
 
 spec fn none_overlap(outlines: [Outline]) -> Bool {
