@@ -1,0 +1,113 @@
+// Writes a drawing as an SVG file at full size, in millimeters.
+import markup
+import ./drawing { Drawing }
+import ./fraction { Fraction }
+import ./geometry { Point, Segment }
+import ./grid { Grid }
+
+const margin_mm = 5
+
+// `low` and `high` are the page's bottom left and top right corners, on the sheet.
+data Page { grid: Grid, low: Point, high: Point }
+
+fn Page.around(drawing: Drawing, grid: Grid) -> Page {
+  var low = drawing.cuts[0].from, high = low
+  for cut in drawing.cuts {
+    low = low.lowest(cut.from).lowest(cut.to)
+    high = high.highest(cut.from).highest(cut.to)
+  }
+
+  margin = grid.steps(Fraction.whole(margin_mm))
+  diagonal = Point { x: margin, y: margin }
+  Page { grid, low: low.sub(diagonal), high: high.add(diagonal) }
+}
+
+// SVG measures down from the top left corner.
+fn Page.coordinates(self, point: Point) -> Text {
+  "{@grid.mm(point.x.sub(@low.x))} {@grid.mm(@high.y.sub(point.y))}"
+}
+
+fn Page.path(self, points: [Point]) -> Html {
+  is_closed = points[0] == points[points.size - 1]
+  open = if is_closed { points[..points.size - 1] } else { points }
+  steps = "M "
+    + open.map(point => @coordinates(point)).join(" L ")
+    + if is_closed { " Z" } else { "" }
+  "    <path d=\"{steps}\"/>\n"
+}
+
+// The creases come first, since a machine has to score the board while the sheet still holds it.
+pub fn write(drawing: Drawing, grid: Grid) -> Text {
+  page = Page.around(drawing, grid)
+  size = page.high.sub(page.low)
+  (width, height) = (grid.mm(size.x), grid.mm(size.y))
+  creases = drawing.creases.map(crease => page.path([crease.from, crease.to]))
+  cuts = strokes(drawing.cuts).map(points => page.path(points))
+
+  document: Html = """
+    <svg xmlns="http://www.w3.org/2000/svg" width="{width}mm" height="{height}mm" viewBox="0 0 {width} {height}">
+      <g id="creases" fill="none" stroke="#0000ff" stroke-width="0.25" stroke-dasharray="2 1">
+    {creases}  </g>
+      <g id="cuts" fill="none" stroke="#ff0000" stroke-width="0.25">
+    {cuts}  </g>
+    </svg>
+
+    """
+  document.xml()
+}
+
+// Chains cuts end to end, so that the knife is seldom lifted. Each cut is in exactly one stroke.
+fn strokes(cuts: [Segment]) -> List<List<Point>> {
+  var neighbors = Map<Point, List<Point>>()
+  for cut in cuts {
+    neighbors.get_or_insert(cut.from, []).push(cut.to)
+    neighbors.get_or_insert(cut.to, []).push(cut.from)
+  }
+
+  // A stroke has to end wherever an odd number of cuts meet, so those are the best places to start.
+  var chained = List<List<Point>>()
+  for start in neighbors.keys() {
+    if neighbors[start].size % 2 == 1 { chained.push(follow(edit neighbors, start)) }
+  }
+
+  for start in neighbors.keys() {
+    if not neighbors[start].is_empty() { chained.push(follow(edit neighbors, start)) }
+  }
+
+  chained
+}
+
+// Walks from `start` until no cut leads on, and removes the cuts that it takes.
+fn follow(edit neighbors: Map<Point, List<Point>>, start: Point) -> List<Point> {
+  var points: List<Point> = [start], here = copy start
+  while neighbors[here].pop() is some(next) {
+    back = neighbors[next].find(here) else panic("a cut is listed at both of its ends")
+    _ = neighbors[next].remove(back)
+    points.push(next)
+    here = next
+  }
+
+  points
+}
+
+type Coordinate = Int where 0 <= it <= 2
+
+test "strokes have each cut exactly once" (
+  ends: List<(Coordinate, Coordinate, Coordinate, Coordinate)>,
+) {
+  cuts = ends
+    .map(((x1, y1, x2, y2)) => Segment { from: Point.of(x1, y1), to: Point.of(x2, y2) }.forward())
+    .filter(cut => cut.from != cut.to)
+
+  var drawn = List<Segment>()
+  for points in strokes(cuts) {
+    for i in 1..points.size {
+      drawn.push(Segment { from: points[i - 1], to: points[i] }.forward())
+    }
+  }
+
+  expect drawn.size == cuts.size
+  for cut in cuts {
+    expect drawn.count(other => other == cut) == cuts.count(other => other == cut)
+  }
+}
