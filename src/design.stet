@@ -1,15 +1,27 @@
 // Works out a file's declarations: every formula becomes a number, and every name what it names.
 import ./fault { Fault, Remark }
 import ./fraction { Fraction }
-import ./syntax { Declaration, Formula, PieceKind, Side, ValueKind }
+import ./syntax { Declaration, Formula, PieceKind, Side, TrimStyle, ValueKind }
 import ./tokens { Name }
 
 // All lengths are in millimeters.
 pub data Design { pieces: List<Piece> = [], creases: List<Crease> = [] }
 
-pub data Piece { at: Size, kind: PieceKind, name: Text, width: Dimension, height: Dimension }
+pub data Piece {
+  at: Size,
+  kind: PieceKind,
+  name: Text,
+  width: Dimension,
+  height: Dimension,
+  top_left: Trim?,
+  top_right: Trim?,
+}
+
 pub data Dimension { nominal: Fraction, allowances: List<Allowance> }
 pub data Allowance { name: Text, length: Fraction }
+
+// `size` is how much it takes off the top edge, and is more than zero.
+pub data Trim { style: TrimStyle, size: Fraction }
 
 pub data Crease { at: Size, first: Edge, second: Edge }
 
@@ -108,7 +120,39 @@ fn Scope.piece(self, piece: syntax.Piece) -> Piece {
   name = piece.name.text
   width = @dimension(piece.width, "the width of '{name}'")
   height = @dimension(piece.height, "the height of '{name}'")
-  Piece { at: piece.at, kind: piece.kind, name, width, height }
+  top_left = @corner(piece.trims.map(trim => (trim.style, trim.sizes.0)), height.total())
+  top_right = @corner(piece.trims.map(trim => (trim.style, trim.sizes.1)), height.total())
+
+  trimmed = (top_left?.size else Fraction.whole(0)).add(top_right?.size else Fraction.whole(0))
+  if width.total().is_less_than(trimmed) {
+    message = "the corners of '{name}' take {trimmed} mm, but it's only {width.total()} mm wide"
+    fail Fault { at: piece.at, message }
+  }
+
+  Piece { at: piece.at, kind: piece.kind, name, width, height, top_left, top_right }
+}
+
+// Returns the one trim, of those given for a corner, whose size isn't zero.
+fn Scope.corner(self, trims: [(TrimStyle, Formula)], height: Fraction) -> Trim? {
+  var chosen: Trim? = none
+  for (style, formula) in trims {
+    size = @length(formula, "'{style.name}'")
+    if size.sign() == 0 { continue }
+
+    if chosen is some(earlier) {
+      message = "one corner can't have both '{earlier.style.name}' and '{style.name}'"
+      fail Fault { at: formula.at, message }
+    }
+
+    if style is not :taper and height.is_less_than(size) {
+      message = "'{style.name}' is {size} mm, but the piece is only {height} mm high"
+      fail Fault { at: formula.at, message }
+    }
+
+    chosen = Trim { style, size }
+  }
+
+  chosen
 }
 
 fn Scope.dimension(self, dimension: syntax.Dimension, subject: Str) -> Dimension {

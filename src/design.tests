@@ -55,3 +55,16 @@ test "a length that no carton could have is refused" {
   expect outcome(`panel a { width: 1, height: 1 } crease a.top inset -1 to a.left`)
     == "1:52 this inset is -1 mm, but can't be negative"
 }
+
+test "trims have to fit the piece, with its allowances" {
+  expect outcome(`allowance a = 1 flap f { width: 3 allow a, height: 1 allow a, round: 2 }`)
+    == "f 4x2"
+  expect outcome(`flap f { width: 3, height: 9, taper: [1, 2.5] }`)
+    == "1:1 the corners of 'f' take 3.5 mm, but it's only 3 mm wide"
+  expect outcome(`flap f { width: 9, height: 1, round: 2 }`)
+    == "1:38 'round' is 2 mm, but the piece is only 1 mm high"
+  expect outcome(`flap f { width: 9, height: 9, taper: -1 }`)
+    == "1:38 'taper' is -1 mm, but can't be negative"
+  expect outcome(`flap f { width: 9, height: 9, taper: 1, round: [0, 2] }`)
+    == "1:52 one corner can't have both 'taper' and 'round'"
+}

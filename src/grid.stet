@@ -1,6 +1,7 @@
 // Each carton gets a grid that's fine enough for all of its lengths to be whole numbers of steps.
 // So the geometry never rounds, and "touches" and "overlaps" are told apart exactly.
 import big { Integer }
+import ./arc
 import ./design { Design }
 import ./fraction { Fraction }
 
@@ -12,6 +13,11 @@ pub fn Grid.fitting(design: Design) -> Grid {
     for dimension in [piece.width, piece.height] {
       grid.refine(dimension.nominal)
       for allowance in dimension.allowances { grid.refine(allowance.length) }
+    }
+
+    for corner in [piece.top_left, piece.top_right] {
+      some(trim) = corner else continue
+      grid.refine(if trim.style is :round { arc.finest_length(trim.size) } else { trim.size })
     }
   }
 

@@ -35,7 +35,11 @@ pub fn Joint.new(crease: Crease, design: Design, grid: Grid) -> Joint {
 }
 
 fn find_hinge(edge: Edge, crease: Crease, design: Design, grid: Grid) -> Hinge {
-  whole = Shape(design.pieces[edge.piece], grid).edge(edge.side)
+  whole = Shape(design.pieces[edge.piece], grid).edge(edge.side) else fail Fault {
+    at: crease.at,
+    message: "{design.edge_name(edge)} can't fold, since it's tapered or trimmed away",
+    notes: design.pieces[edge.piece].declaration(),
+  }
 
   // Going counterclockwise, the top starts at its right end, and the left side at its top end.
   (low, high) = (grid.steps(edge.inset.0), grid.steps(edge.inset.1))
@@ -67,9 +71,13 @@ fn explain(edge: Edge, design: Design, grid: Grid) -> List<Remark> {
 
   if dimension.allowances.is_empty() { sum.add(" with no allowance") }
 
+  straight = Shape(piece, grid).edge(edge.side) else panic("only a side that can fold is explained")
+  trimmed = grid.steps(dimension.total()).sub(straight.length())
+  if not trimmed.is_zero() { sum.add(" - corners {grid.mm(trimmed)}") }
+
   inset = grid.steps(edge.inset.0.add(edge.inset.1))
   if not inset.is_zero() { sum.add(" - inset {grid.mm(inset)}") }
 
-  length = Shape(piece, grid).edge(edge.side).length().sub(inset)
+  length = straight.length().sub(inset)
   [Remark { at: piece.at, message: "{design.edge_name(edge)} is {grid.mm(length)} mm: {sum}" }]
 }

@@ -55,3 +55,14 @@ test "an inset has to leave something to fold" {
     2:1 wall.left is 0 mm: height 30 with no allowance - inset 30
     """
 }
+
+test "only the straight part of a trimmed side folds" {
+  expect outcome(wall_and_lid("30, round: [2, 0], taper: [0, 3]", "25")) == "27,30 to 2,30"
+  expect outcome(wall_and_lid("30, chamfer: 2", "28", "wall.left to lid.top")) == "0,28 to 0,0"
+  expect outcome(wall_and_lid("30, chamfer: 2", "30"))
+    .contains("2:1 wall.top is 26 mm: width 30 with no allowance - corners 4\n")
+  expect outcome(wall_and_lid("30, taper: 2", "30", "wall.left to lid.top")) == """
+    4:1 wall.left can't fold, since it's tapered or trimmed away
+    2:1 panel 'wall' is declared here
+    """
+}

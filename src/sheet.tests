@@ -48,3 +48,19 @@ test "an allowance can be what makes pieces overlap" {
     """
   expect outcome(source).starts_with(expected)
 }
+
+test "mitred flaps may touch along their slanted edges" {
+  (extra, expected) = each(("0", "accepted"), ("0.000001", "5:1 flap 'b' overlaps flap 'a'"))
+  source = """
+    panel base \{ width: 40, height: 40 }
+    panel back \{ width: 40, height: 30 }
+    panel side \{ width: 40, height: 30 }
+    flap a \{ width: 30, height: 10 / 3, taper: [0, 10 / 3] }
+    flap b \{ width: 30, height: 50 / 7, taper: [50 / 7 - {extra}, 0] }
+    crease base.top to back.bottom
+    crease base.right to side.bottom
+    crease back.right to a.bottom
+    crease side.left to b.bottom
+    """
+  expect outcome(source).starts_with(expected)
+}

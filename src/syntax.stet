@@ -9,8 +9,21 @@ pub type ValueKind = parameter | constant | allowance
 pub data Value { kind: ValueKind, name: Name, formula: Formula }
 
 pub type PieceKind = panel | flap
-pub data Piece { at: Size, kind: PieceKind, name: Name, width: Dimension, height: Dimension }
+
+pub data Piece {
+  at: Size,
+  kind: PieceKind,
+  name: Name,
+  width: Dimension,
+  height: Dimension,
+  trims: List<Trim>,
+}
+
 pub data Dimension { nominal: Formula, allowances: List<Name> }
+
+// A trim takes something off a piece's top corners. The sizes are for the left and the right one.
+pub type TrimStyle = taper | chamfer | round
+pub data Trim { style: TrimStyle, sizes: (Formula, Formula) }
 
 pub data Crease { at: Size, first: Edge, second: Edge }
 
@@ -46,13 +59,14 @@ fn parse_value(edit tokens: Tokens, kind: ValueKind) -> Value {
   Value { kind, name, formula: parse_formula(edit tokens) }
 }
 
-type Property = width | height
+type Property = width | height | taper | chamfer | round
 
 fn parse_piece(edit tokens: Tokens, at: Size, kind: PieceKind) -> Piece {
   name = tokens.name("a name for the {kind.name}")
   tokens.demand("\{")
 
-  var width: Dimension? = none, height: Dimension? = none, given = List<Property>()
+  var width: Dimension? = none, height: Dimension? = none
+  var trims = List<Trim>(), given = List<Property>()
   while not tokens.eat("}") {
     label = tokens.name("a property or '}'")
     property = Property.from_name(label.text) else {
@@ -70,6 +84,9 @@ fn parse_piece(edit tokens: Tokens, at: Size, kind: PieceKind) -> Piece {
     match property {
       :width => width = parse_dimension(edit tokens)
       :height => height = parse_dimension(edit tokens)
+      :taper => trims.push(Trim { style: :taper, sizes: parse_pair(edit tokens) })
+      :chamfer => trims.push(Trim { style: :chamfer, sizes: parse_pair(edit tokens) })
+      :round => trims.push(Trim { style: :round, sizes: parse_pair(edit tokens) })
     }
 
     _ = tokens.eat(",")
@@ -77,7 +94,7 @@ fn parse_piece(edit tokens: Tokens, at: Size, kind: PieceKind) -> Piece {
 
   (some(across), some(up)) = (width, height)
     else fail Fault { at, message: "{kind.name} '{name.text}' needs a width and a height" }
-  Piece { at, kind, name, width: across, height: up }
+  Piece { at, kind, name, width: across, height: up, trims }
 }
 
 fn parse_dimension(edit tokens: Tokens) -> Dimension {
