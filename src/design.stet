@@ -7,8 +7,10 @@ import ./tokens { Name }
 // All lengths are in millimeters.
 pub data Design { pieces: List<Piece> = [], creases: List<Crease> = [] }
 
+// `uses` points to the uses of parts that a piece or a crease came from, innermost first.
 pub data Piece {
   at: Size,
+  uses: List<Remark>,
   kind: PieceKind,
   name: Text,
   width: Dimension,
@@ -23,7 +25,7 @@ pub data Allowance { name: Text, length: Fraction }
 // `size` is how much it takes off the top edge, and is more than zero.
 pub data Trim { style: TrimStyle, size: Fraction }
 
-pub data Crease { at: Size, first: Edge, second: Edge }
+pub data Crease { at: Size, uses: List<Remark>, first: Edge, second: Edge }
 
 // `piece` is a position in the design's pieces. `inset` starts with the left or the bottom end.
 pub data Edge { piece: Size, side: Side, inset: (Fraction, Fraction) }
@@ -39,34 +41,128 @@ pub fn Piece.title(self) -> Text { "{@kind.name} '{@name}'" }
 
 // Returns the notes that point to the piece.
 pub fn Piece.declaration(self) -> List<Remark> {
-  [Remark { at: @at, message: "{@title()} is declared here" }]
+  [Remark { at: @at, message: "{@title()} is declared here" }] + @uses
+}
+
+// Returns a fault at the piece. The notes point to whatever else is involved.
+pub fn Piece.fault(self, message: Str, notes: [Remark]) -> Fault {
+  Fault { at: @at, message, notes: @uses + notes }
+}
+
+// Returns a fault at the crease. The notes point to whatever else is involved.
+pub fn Crease.fault(self, message: Str, notes: [Remark]) -> Fault {
+  Fault { at: @at, message, notes: notes + @uses }
 }
 
 pub fn Design.edge_name(self, edge: Edge) -> Text { "{@pieces[edge.piece].name}.{edge.side.name}" }
 
 data Value { at: Size, kind: ValueKind, number: Fraction }
-data Member { at: Size, piece: Size }
 
-// Values and pieces have separate names, so a panel and a parameter may both be called `lid`.
-data Scope { values: Map<Text, Value> = Map(), members: Map<Text, Member> = Map() }
+// A piece, or else the name of a use, whose own pieces are listed under paths such as top.lid.
+data Member { at: Size, piece: Size? }
+
+// `outer` has the values that were declared above the part.
+data Part { declaration: syntax.Part, outer: Frozen<Map<Text, Value>> }
+
+// The file, or one use of a part. Values, members and parts have separate names, so a panel and a
+// parameter may both be called `lid`.
+data Scope {
+  values: Map<Text, Value> = Map(),
+  members: Map<Text, Member> = Map(),
+  inside: Frozen<Part>? = none,
+  prefix: Text = "",
+}
+
+data Builder { design: Design = Design {}, parts: Map<Text, Frozen<Part>> = Map() }
 
 pub fn evaluate(declarations: [Declaration]) -> Design {
-  var design = Design {}, scope = Scope {}
+  var builder = Builder {}, scope = Scope {}
+  builder.add_all(declarations, edit scope)
+  builder.design
+}
+
+fn Builder.add_all(edit self, declarations: [Declaration], edit scope: Scope) fails Fault {
   for declaration in declarations {
     match declaration {
       :value(value) => scope.declare_value(value)
       :piece(piece) => {
-        scope.declare_member(piece.name, design.pieces.size)
-        design.pieces.push(scope.piece(piece))
+        scope.declare_member(piece.name, @design.pieces.size)
+        @design.pieces.push(scope.piece(piece))
       }
-      :crease(crease) => {
-        first = scope.edge(crease.first)
-        design.creases.push(Crease { at: crease.at, first, second: scope.edge(crease.second) })
+      :crease(crease) => @design.creases.push(scope.crease(crease))
+      :part(part) => @declare_part(part, scope)
+      :use(use) => @add_use(use, edit scope) catch TooDeep(_) {
+        fail Fault { at: use.at, message: "parts are nested too deeply here" }
       }
     }
   }
+}
 
-  design
+fn Builder.declare_part(edit self, declaration: syntax.Part, scope: Scope) {
+  name = declaration.name
+  if @parts.get(name.text) is some(earlier) {
+    fail declared_twice(name, earlier.declaration.name.at)
+  }
+
+  @parts[name.text] = Frozen.of(Part { declaration, outer: Frozen.of(scope.values) })
+}
+
+// A part can only use the parts above it, so it can never contain itself.
+fn Builder.find_part(self, name: Name, scope: Scope) -> Frozen<Part> {
+  part = @parts.get(name.text) else fail undeclared(name, "part")
+  if scope.inside is some(user) and user.declaration.name.at <= part.declaration.name.at {
+    fail Fault { at: name.at, message: "a part can only use the parts that are declared above it" }
+  }
+
+  part
+}
+
+fn Builder.add_use(edit self, use: syntax.Use, edit scope: Scope) {
+  max_depth 1000  // This keeps the stack from overflowing.
+
+  scope.declare_member(use.name, none)
+  part = @find_part(use.part, scope)
+  path = scope.prefix + use.name.text
+  note = Remark { at: use.at, message: "'{path}' is this use of part '{use.part.text}'" }
+
+  var inner = Scope {
+    values: scope.arguments(use, part.declaration),
+    inside: part,
+    prefix: "{path}.",
+  }
+
+  (first_piece, first_crease) = (@design.pieces.size, @design.creases.size)
+
+  @add_all(part.declaration.body, edit inner) catch fault {
+    fail Fault { ..fault, notes: fault.notes + [note] }
+  }
+
+  for edit piece in @design.pieces[first_piece..] { piece.uses.push(note) }
+  for edit crease in @design.creases[first_crease..] { crease.uses.push(note) }
+  for name, member in inner.members { scope.members["{use.name.text}.{name}"] = member }
+}
+
+fn Scope.arguments(self, use: syntax.Use, part: syntax.Part) -> Map<Text, Value> {
+  if use.arguments.size != part.parameters.size {
+    wanted = part.parameters.size.with_noun("argument", "arguments")
+    fail Fault {
+      at: use.at,
+      message: "part '{part.name.text}' takes {wanted}, but is given {use.arguments.size}",
+      notes: [Remark { at: part.name.at, message: "it's declared here" }],
+    }
+  }
+
+  var values = Map<Text, Value>()
+  for i, name in part.parameters {
+    if values.get(name.text) is some(earlier) { fail declared_twice(name, earlier.at) }
+
+    // An allowance that's passed by its name is still one, so the part can `allow` it.
+    argument = use.arguments[i]
+    kind = if argument.expression is :name(passed) { @value(passed).kind } else { :constant }
+    values[name.text] = Value { at: name.at, kind, number: @number(argument) }
+  }
+
+  values
 }
 
 fn Scope.declare_value(edit self, value: syntax.Value) {
@@ -84,7 +180,7 @@ fn Scope.declare_value(edit self, value: syntax.Value) {
   @values[name.text] = Value { at: name.at, kind: value.kind, number }
 }
 
-fn Scope.declare_member(edit self, name: Name, piece: Size) {
+fn Scope.declare_member(edit self, name: Name, piece: Size?) {
   if @members.get(name.text) is some(earlier) { fail declared_twice(name, earlier.at) }
   @members[name.text] = Member { at: name.at, piece }
 }
@@ -99,7 +195,9 @@ fn undeclared(name: Name, wanted: Str) -> Fault {
 }
 
 fn Scope.value(self, name: Name) -> Value {
-  @values.get(name.text) else fail undeclared(name, "value")
+  if @values.get(name.text) is some(own) { return own }
+  part = @inside else fail undeclared(name, "value")
+  part.outer.get(name.text) else fail undeclared(name, "value")
 }
 
 fn Scope.number(self, formula: Formula) -> Fraction {
@@ -117,7 +215,7 @@ fn Scope.length(self, formula: Formula, subject: Str) -> Fraction {
 }
 
 fn Scope.piece(self, piece: syntax.Piece) -> Piece {
-  name = piece.name.text
+  name = @prefix + piece.name.text
   width = @dimension(piece.width, "the width of '{name}'")
   height = @dimension(piece.height, "the height of '{name}'")
   top_left = @corner(piece.trims.map(trim => (trim.style, trim.sizes.0)), height.total())
@@ -129,7 +227,7 @@ fn Scope.piece(self, piece: syntax.Piece) -> Piece {
     fail Fault { at: piece.at, message }
   }
 
-  Piece { at: piece.at, kind: piece.kind, name, width, height, top_left, top_right }
+  Piece { at: piece.at, uses: [], kind: piece.kind, name, width, height, top_left, top_right }
 }
 
 // Returns the one trim, of those given for a corner, whose size isn't zero.
@@ -175,12 +273,21 @@ fn Scope.allowance(self, name: Name) -> Allowance {
   Allowance { name: name.text, length: value.number }
 }
 
+fn Scope.crease(self, crease: syntax.Crease) -> Crease {
+  Crease { at: crease.at, uses: [], first: @edge(crease.first), second: @edge(crease.second) }
+}
+
 fn Scope.edge(self, edge: syntax.Edge) -> Edge {
   member = @members.get(edge.piece.text) else fail undeclared(edge.piece, "panel or flap")
+  piece = member.piece else fail Fault {
+    at: edge.piece.at,
+    message: "'{edge.piece.text}' is a use of a part, so name one of its panels or flaps too",
+  }
+
   inset = match edge.inset {
     some((start, end)) => (@length(start, "this inset"), @length(end, "this inset"))
     none => (Fraction.whole(0), Fraction.whole(0))
   }
 
-  Edge { piece: member.piece, side: edge.side, inset }
+  Edge { piece, side: edge.side, inset }
 }

@@ -68,3 +68,63 @@ test "trims have to fit the piece, with its allowances" {
   expect outcome(`flap f { width: 9, height: 9, taper: 1, round: [0, 2] }`)
     == "1:52 one corner can't have both 'taper' and 'round'"
 }
+
+test "each use of a part has its own pieces and values" {
+  source = `
+    param width = 7
+    let depth = 2
+    allowance fold = 0.5
+    part tab(width, extra) { flap f { width: width allow extra, height: depth } }
+    part pair(size) {
+      let depth = 100
+      use small = tab(size, fold)
+      use large = tab(size * width, fold)
+      crease small.f.left to large.f.right
+    }
+    use a = pair(1)
+    use b = pair(2)
+    crease a.large.f.top to b.small.f.top
+    `
+  expect outcome(source) == "a.small.f 1.5x2, a.large.f 7.5x2, b.small.f 2.5x2, b.large.f 14.5x2"
+  creases = evaluate(syntax.parse(source)).creases
+  expect creases.map(crease => (crease.first.piece, crease.second.piece))
+    == [(0, 1), (2, 3), (1, 2)]
+}
+
+test "a fault inside a part also points to the use" {
+  expect outcome("part p(n) \{ let a = 1 / n }\nuse x = p(1)\nuse y = p(0)")
+    == "1:23 this divides by zero\n3:1 'y' is this use of part 'p'"
+}
+
+test "a part sees only the values and parts above it, and none of the pieces" {
+  expect outcome(`part p() { let a = b } let b = 1 use x = p()`)
+    .starts_with("1:20 no value named 'b'")
+  expect outcome(`part p() { let a = 1 } use x = p() let b = a`)
+    .starts_with("1:44 no value named 'a'")
+  expect outcome(`part p() { use y = p() } use x = p()`).starts_with("1:20 a part can only use")
+  expect outcome(`part p() { use y = q() } part q() {} use x = p()`)
+    .starts_with("1:20 a part can only")
+  expect outcome(`panel a { width: 1, height: 1 } part p() { crease a.top to a.left } use x = p()`)
+    .starts_with("1:51 no panel or flap named 'a'")
+}
+
+test "a part is used as it's declared" {
+  expect outcome("use x = p()") == "1:9 no part named 'p' is declared before this"
+  expect outcome(`part p(a) {} use x = p(1, 2)`)
+    == "1:14 part 'p' takes 1 argument, but is given 2\n1:6 it's declared here"
+  expect outcome(`part p(a, a) {} use x = p(1, 2)`).starts_with("1:11 'a' is declared twice")
+  expect outcome(`part p() {} part p() {}`).starts_with("1:18 'p' is declared twice")
+  expect outcome(`part p() {} use x = p() use x = p()`).starts_with("1:29 'x' is declared twice")
+  expect outcome(`part p() {} use x = p() crease x.top to x.left`)
+    == "1:32 'x' is a use of a part, so name one of its panels or flaps too"
+  expect outcome(`part p() { param a = 1 }`)
+    == "1:12 expected let, allowance, panel, flap, crease, use or '}', but found the keyword 'param'"
+}
+
+test "parts that are nested too deeply are refused" {
+  var source = "part p0() \{}\n"
+  for i in 1..=1100 { source.add("part p{i}() \{ use u = p{i - 1}() }\n") }
+  expect outcome(source + "use u = p1100()")
+    .lines()[0]
+    .ends_with("parts are nested too deeply here")
+}

@@ -7,13 +7,20 @@ pub data Remark { at: Size, message: Text }
 // The notes point to the other declarations that are involved.
 pub data Fault { at: Size, message: Text, notes: List<Remark> = [] }
 
+// Returns the error and then its notes. Two pieces may come from one use, which is noted just once.
+pub fn Fault.remarks(self) -> List<Remark> {
+  var remarks: List<Remark> = [Remark { at: @at, message: @message }]
+  for note in @notes { _ = remarks.push_unique(note) }
+  remarks
+}
+
 // Gives each place as FILE:LINE:COLUMN, which editors can jump to, and quotes its line.
 pub fn Fault.report(self, file_name: Str, source: Str) -> Text {
   index = scan.LineIndex.new(source)
   lines = source.split('\n').list()
 
   var paragraphs = List<Text>()
-  for i, remark in [Remark { at: @at, message: @message }] + @notes {
+  for i, remark in @remarks() {
     severity = if i == 0 { "error" } else { "note" }
     position = index.position(remark.at)
     paragraphs.push("{file_name}:{position.line}:{position.column}: {severity}: {remark.message}")

@@ -1,7 +1,7 @@
 // Finds the two edges that a crease joins, and refuses them unless they're the same length.
 import big { Integer }
-import ./design { Crease, Design, Edge, Piece }
-import ./fault { Fault, Remark }
+import ./design { Crease, Design, Edge }
+import ./fault { Remark }
 import ./geometry { Point, Segment }
 import ./grid { Grid }
 import ./shape { Shape }
@@ -26,19 +26,16 @@ pub fn Joint.new(crease: Crease, design: Design, grid: Grid) -> Joint {
   second = find_hinge(crease.second, crease, design, grid)
   Joint.of(first, second) else {
     lengths = "{grid.mm(first.line.length())} mm and {grid.mm(second.line.length())} mm"
-    fail Fault {
-      at: crease.at,
-      message: "this crease joins edges of different lengths, {lengths}",
-      notes: explain(crease.first, design, grid) + explain(crease.second, design, grid),
-    }
+    notes = explain(crease.first, design, grid) + explain(crease.second, design, grid)
+    fail crease.fault("this crease joins edges of different lengths, {lengths}", notes)
   }
 }
 
 fn find_hinge(edge: Edge, crease: Crease, design: Design, grid: Grid) -> Hinge {
-  whole = Shape(design.pieces[edge.piece], grid).edge(edge.side) else fail Fault {
-    at: crease.at,
-    message: "{design.edge_name(edge)} can't fold, since it's tapered or trimmed away",
-    notes: design.pieces[edge.piece].declaration(),
+  piece = design.pieces[edge.piece]
+  whole = Shape(piece, grid).edge(edge.side) else {
+    message = "{design.edge_name(edge)} can't fold, since it's tapered or trimmed away"
+    fail crease.fault(message, piece.declaration())
   }
 
   // Going counterclockwise, the top starts at its right end, and the left side at its top end.
@@ -46,7 +43,7 @@ fn find_hinge(edge: Edge, crease: Crease, design: Design, grid: Grid) -> Hinge {
   (at_start, at_end) = if edge.side is :bottom | :right { (low, high) } else { (high, low) }
   if at_start.add(at_end).compare(whole.length()) >= 0 {
     message = "the inset leaves nothing of {design.edge_name(edge)} to fold"
-    fail Fault { at: crease.at, message, notes: explain(edge, design, grid) }
+    fail crease.fault(message, explain(edge, design, grid))
   }
 
   from = whole.from.add(along(edge.side, at_start))
@@ -79,5 +76,6 @@ fn explain(edge: Edge, design: Design, grid: Grid) -> List<Remark> {
   if not inset.is_zero() { sum.add(" - inset {grid.mm(inset)}") }
 
   length = straight.length().sub(inset)
-  [Remark { at: piece.at, message: "{design.edge_name(edge)} is {grid.mm(length)} mm: {sum}" }]
+  message = "{design.edge_name(edge)} is {grid.mm(length)} mm: {sum}"
+  [Remark { at: piece.at, message }] + piece.uses
 }

@@ -1,6 +1,6 @@
 // Unfolds a carton: the first panel stays put, and each crease lays its other piece beside it.
 import ./design { Crease, Design }
-import ./fault { Fault, Remark }
+import ./fault { Fault }
 import ./geometry { Fold, Point, Segment, Turn }
 import ./grid { Grid }
 import ./joint { Hinge, Joint }
@@ -86,25 +86,17 @@ fn place_against(placement: Placement, held: Hinge, free: Hinge) -> Placement {
 
 fn loose_piece(loose: Size, anchor: Size, design: Design) -> Fault {
   (piece, first) = (design.pieces[loose], design.pieces[anchor])
-  Fault {
-    at: piece.at,
-    message: "no creases join {piece.title()} to {first.title()}, so it would fall out",
-    notes: first.declaration(),
-  }
+  message = "no creases join {piece.title()} to {first.title()}, so it would fall out"
+  piece.fault(message, first.declaration())
 }
 
 fn edges_apart(crease: Crease, design: Design) -> Fault {
+  (first, second) = (design.pieces[crease.first.piece], design.pieces[crease.second.piece])
   if crease.first.piece == crease.second.piece {
-    piece = design.pieces[crease.first.piece]
-    message = "this crease joins {piece.title()} to itself"
-    return Fault { at: crease.at, message, notes: piece.declaration() }
+    return crease.fault("this crease joins {first.title()} to itself", first.declaration())
   }
 
   edges = "{design.edge_name(crease.first)} and {design.edge_name(crease.second)}"
-  Fault {
-    at: crease.at,
-    message: "{edges} can't fold together, since other creases lay them in different places",
-    notes: design.pieces[crease.first.piece].declaration()
-      + design.pieces[crease.second.piece].declaration(),
-  }
+  message = "{edges} can't fold together, since other creases lay them in different places"
+  crease.fault(message, first.declaration() + second.declaration())
 }

@@ -1,6 +1,5 @@
 // A carton laid flat, with no piece on top of another. Only a Sheet can be drawn.
 import ./design { Design }
-import ./fault { Fault }
 import ./geometry { Fold }
 import ./grid { Grid }
 import ./layout
@@ -29,11 +28,8 @@ pub fn Sheet.new(design: Design, grid: Grid) -> Sheet {
   outlines = unfolded.outlines.map(corners => Outline(corners))
   if find_overlap(outlines) is some((earlier, later)) {
     (under, over) = (design.pieces[earlier], design.pieces[later])
-    fail Fault {
-      at: over.at,
-      message: "{over.title()} overlaps {under.title()} when the carton is laid flat",
-      notes: under.declaration(),
-    }
+    message = "{over.title()} overlaps {under.title()} when the carton is laid flat"
+    fail over.fault(message, under.declaration())
   }
 
   Sheet { outlines, folds: unfolded.folds }

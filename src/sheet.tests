@@ -64,3 +64,29 @@ test "mitred flaps may touch along their slanted edges" {
     """
   expect outcome(source).starts_with(expected)
 }
+
+const tab_and_wall = `
+  part tab(size) { flap f { width: size, height: 5 } }
+  panel wall { width: 10, height: 10 }
+  use a = tab(10)
+
+  `
+
+test "when two uses of one part overlap, the error tells them apart" {
+  more = "use b = tab(10)\ncrease wall.top to a.f.bottom crease wall.top to b.f.top"
+  expect outcome(tab_and_wall + more) == """
+    1:18 flap 'b.f' overlaps flap 'a.f' when the carton is laid flat
+    4:1 'b' is this use of part 'tab'
+    1:18 flap 'a.f' is declared here
+    3:1 'a' is this use of part 'tab'
+    """
+}
+
+test "a mismatch points to the use that set the size" {
+  expect outcome(tab_and_wall + "crease wall.top to a.f.left") == """
+    4:1 this crease joins edges of different lengths, 10 mm and 5 mm
+    2:1 wall.top is 10 mm: width 10 with no allowance
+    1:18 a.f.left is 5 mm: height 5 with no allowance
+    3:1 'a' is this use of part 'tab'
+    """
+}

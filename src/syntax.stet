@@ -3,7 +3,7 @@ import ./expression { Expression }
 import ./fault { Fault }
 import ./tokens { Name, Tokens }
 
-pub type Declaration = value(Value) | piece(Piece) | crease(Crease)
+pub type Declaration = value(Value) | piece(Piece) | crease(Crease) | part(Part) | use(Use)
 
 pub type ValueKind = parameter | constant | allowance
 pub data Value { kind: ValueKind, name: Name, formula: Formula }
@@ -30,27 +30,70 @@ pub data Crease { at: Size, first: Edge, second: Edge }
 // These go counterclockwise around a piece, so each is a quarter turn on from the last.
 pub type Side = bottom | right | top | left
 
+// `piece` is a path such as top.lid if the piece is inside a use of a part.
 // `inset` is how much of the side, at each end, is left out of the crease.
 pub data Edge { piece: Name, side: Side, inset: (Formula, Formula)? }
+
+pub data Part { name: Name, parameters: List<Name>, body: List<Declaration> }
+pub data Use { at: Size, name: Name, part: Name, arguments: List<Formula> }
 
 pub data Formula { at: Size, expression: Expression }
 
 pub fn parse(source: Str) -> List<Declaration> {
   var tokens = Tokens.new(source), declarations = List<Declaration>()
-  while not tokens.is_at_end() { declarations.push(parse_declaration(edit tokens)) }
+  while not tokens.is_at_end() { declarations.push(parse_top_level(edit tokens)) }
   declarations
 }
 
-fn parse_declaration(edit tokens: Tokens) -> Declaration {
-  at = tokens.offset()
+fn parse_top_level(edit tokens: Tokens) -> Declaration {
   if tokens.eat_keyword("param") { return :value(parse_value(edit tokens, :parameter)) }
+  if tokens.eat_keyword("part") { return :part(parse_part(edit tokens)) }
+  parse_declaration(edit tokens, "param, let, allowance, panel, flap, crease, part or use")
+}
+
+// Reads one of the declarations that may also be inside a part.
+fn parse_declaration(edit tokens: Tokens, wanted: Str) -> Declaration {
+  at = tokens.offset()
   if tokens.eat_keyword("let") { return :value(parse_value(edit tokens, :constant)) }
   if tokens.eat_keyword("allowance") { return :value(parse_value(edit tokens, :allowance)) }
   if tokens.eat_keyword("panel") { return :piece(parse_piece(edit tokens, at, :panel)) }
   if tokens.eat_keyword("flap") { return :piece(parse_piece(edit tokens, at, :flap)) }
   if tokens.eat_keyword("crease") { return :crease(parse_crease(edit tokens, at)) }
+  if tokens.eat_keyword("use") { return :use(parse_use(edit tokens, at)) }
 
-  fail tokens.unexpected("param, let, allowance, panel, flap or crease")
+  fail tokens.unexpected(wanted)
+}
+
+fn parse_part(edit tokens: Tokens) -> Part {
+  name = tokens.name("a name for the part")
+  parameters = parse_list<Name>(edit tokens, inner => inner.name("a parameter's name"))
+  tokens.demand("\{")
+
+  var body = List<Declaration>()
+  while not tokens.eat("}") {
+    body.push(parse_declaration(edit tokens, "let, allowance, panel, flap, crease, use or '}'"))
+  }
+
+  Part { name, parameters, body }
+}
+
+fn parse_use(edit tokens: Tokens, at: Size) -> Use {
+  name = tokens.name("a name for this use")
+  tokens.demand("=")
+  part = tokens.name("a part's name")
+  Use { at, name, part, arguments: parse_list<Formula>(edit tokens, parse_formula) }
+}
+
+// Reads `(a, b, c)`, which may be empty.
+fn parse_list<T>(edit tokens: Tokens, parse_item: fn(edit Tokens) -> T fails Fault) -> List<T> {
+  tokens.demand("(")
+  var items = List<T>()
+  while not tokens.eat(")") {
+    if not items.is_empty() and not tokens.eat(",") { fail tokens.unexpected("',' or ')'") }
+    items.push(parse_item(edit tokens))
+  }
+
+  items
 }
 
 fn parse_value(edit tokens: Tokens, kind: ValueKind) -> Value {
@@ -115,9 +158,14 @@ fn parse_crease(edit tokens: Tokens, at: Size) -> Crease {
 }
 
 fn parse_edge(edit tokens: Tokens) -> Edge {
-  piece = tokens.name("an edge, such as front.top")
+  var piece = tokens.name("an edge, such as front.top")
   tokens.demand(".")
-  last = tokens.name("a side")
+  var last = tokens.name("a side")
+  while tokens.eat(".") {
+    piece.text.add(".{last.text}")
+    last = tokens.name("a side")
+  }
+
   side = Side.from_name(last.text) else fail Fault {
     at: last.at,
     message: "'{last.text}' isn't a side; there are top, bottom, left and right",

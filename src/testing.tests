@@ -4,9 +4,7 @@ import ./fault { Fault }
 
 // Gives a fault and its notes a line each, as LINE:COLUMN and the message.
 pub fn summary(fault: Fault, source: Str) -> Text {
-  var lines: List<Text> = ["{place(source, fault.at)} {fault.message}"]
-  for note in fault.notes { lines.push("{place(source, note.at)} {note.message}") }
-  lines.join("\n")
+  fault.remarks().map(remark => "{place(source, remark.at)} {remark.message}").join("\n")
 }
 
 fn place(source: Str, at: Size) -> Text {

@@ -7,7 +7,7 @@ const number_bytes = ascii_set_where(c => c is 'a'..='z' | 'A'..='Z' | '0'..='9'
 
 // Words such as `width` and `top` aren't here, since they only have a meaning in certain places.
 const keywords: List<Text> = [
-  "param", "let", "allowance", "panel", "flap", "crease", "allow", "inset", "to",
+  "param", "let", "allowance", "panel", "flap", "crease", "part", "use", "allow", "inset", "to",
 ]
 
 pub data Name { text: Text, at: Size }
