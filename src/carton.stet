@@ -2,13 +2,17 @@
 import ./design
 import ./drawing { Drawing }
 import ./grid { Grid }
+import ./overrides
 import ./sheet { Sheet }
 import ./svg
 import ./syntax
 
-// Returns the SVG, or fails with the first Fault.
-pub fn draw(source: Str) -> Text {
-  carton = design.evaluate(syntax.parse(source))
+// Returns the SVG, or fails with the first Fault. Each of `settings` is NAME=NUMBER.
+pub fn draw(source: Str, settings: [Text] = []) -> Text {
+  var declarations = syntax.parse(source)
+  overrides.apply(overrides.parse(settings), edit declarations)
+
+  carton = design.evaluate(declarations)
   grid = Grid.fitting(carton)
   svg.write(Drawing(Sheet(carton, grid)), grid)
 }

@@ -3,14 +3,19 @@ import cli
 import io
 import system
 import ./carton
+import ./fault { Fault }
+import ./overrides { BadOverride }
 
 // Turns a carton's description into a flat outline for cutting, as SVG.
 data Options {
-  file: cli.File,  // the carton's description
-  out: cli.File?,  // write the drawing here, and not to standard output
+  file: cli.File,        // the carton's description
+  out: cli.File?,        // write the drawing here, and not to standard output
+  settings: List<Text>,  // give a parameter another value, as in width=52.5
 }
 
-Options is cli.Cli { file as "FILE", out as "-o --out" }
+Options is cli.Cli {
+  file as "FILE", out as "-o --out", settings as "-s --set NAME=NUMBER"
+}
 
 const faulty_carton: u8 = 1
 const bad_request: u8 = 2
@@ -45,9 +50,14 @@ fn main() -> u8 {
     return complain(bad_request, "--out would overwrite the carton's own file")
   }
 
-  drawing = carton.draw(source) catch fault {
-    io.print_error(fault.report(options.file.text(), source))
-    return faulty_carton
+  drawing = carton.draw(source, options.settings) catch e {
+    return match e {
+      BadOverride(bad) => complain(bad_request, "--set: {bad.message}")
+      Fault(fault) => {
+        io.print_error(fault.report(options.file.text(), source))
+        faulty_carton
+      }
+    }
   }
 
   write_drawing(options.out?.path(), drawing) catch e {

@@ -76,6 +76,35 @@ test "an overlap stops the drawing, and names both declarations" with scenarios 
   })
 }
 
+test "--set makes another box of the family" with scenarios {
+  source = card
+    .replace("front \{ width: 40", "front \{ width: half * 2")
+    .replace("40 allow", "length allow")
+  with_carton("param length = 40 let half = length / 2\n" + source, () => {
+    expect run_command("box") == CommandResult { stdout: card_drawing }
+    expect run_command("box --set length=60.25 -s thickness=2")
+      == CommandResult { stdout: card_drawing.replace("50.5", "72.25").replace("45.5", "67.25") }
+
+    refused = run_command("box --set thickness=-1")
+    expect refused.exit_code == 1
+      and refused.stderr.starts_with("box:2:19: error: the thickness is -1")
+  })
+}
+
+test "a bad --set is refused" with scenarios {
+  (arguments, message) = each(
+    ("-s thikness=1", "'thikness' isn't a parameter; the file has thickness"),
+    ("-s fold=1", "'fold' isn't a parameter; the file has thickness"),
+    ("-s thickness=1 -s thickness=2", "'thickness' is set twice"),
+    ("-s thickness", "expected a name and a number, as in width=52.5, but got 'thickness'"),
+    ("-s thickness=1,5", "expected a name and a number, as in width=52.5, but got 'thickness=1,5'"),
+  )
+  with_carton(card, () => {
+    expect run_command("box {arguments}")
+      == CommandResult { exit_code: 2, stderr: "carton: --set: {message}\n" }
+  })
+}
+
 test "trouble with files has its own exit codes" with scenarios {
   with_carton(card, () => {
     expect run_command("x")
