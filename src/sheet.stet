@@ -1,5 +1,6 @@
 // A carton laid flat, with no piece on top of another. Only a Sheet can be drawn.
 import ./design { Design }
+import ./fault { Remark }
 import ./geometry { Fold }
 import ./grid { Grid }
 import ./layout
@@ -32,7 +33,18 @@ pub fn Sheet.new(design: Design, grid: Grid) -> Sheet {
     fail over.fault(message, under.declaration())
   }
 
+  refuse_repeated_creases(design, unfolded.folds)
   Sheet { outlines, folds: unfolded.folds }
+}
+
+// A line that's scored twice may crack.
+fn refuse_repeated_creases(design: Design, folds: [Fold]) {
+  for later, fold in folds {
+    earlier = folds[..later].find_where(other => other.runs_along(fold)) else continue
+    first = design.creases[earlier]
+    notes = [Remark { at: first.at, message: "that one is declared here" }] + first.uses
+    fail design.creases[later].fault("this crease runs along another one", notes)
+  }
 }
 
 fn find_overlap(outlines: [Outline]) -> (Size, Size)? {

@@ -90,3 +90,17 @@ test "a mismatch points to the use that set the size" {
     3:1 'a' is this use of part 'tab'
     """
 }
+
+fn creased_twice(inset: Str) -> Text {
+  outcome("""
+    panel a \{ width: 10, height: 10 } panel b \{ width: 10, height: 10 }
+    crease a.top inset [0, 6] to b.bottom inset [0, 6]
+    crease b.bottom inset {inset} to a.top inset {inset}
+    """)
+}
+
+test "two pieces may share several creases, but no stretch is creased twice" {
+  expect creased_twice(each("[4, 0]", "[6, 0]")) == "accepted"
+  expect creased_twice(each("[0, 6]", "[3.9, 0]", "0"))
+    == "3:1 this crease runs along another one\n2:1 that one is declared here"
+}
