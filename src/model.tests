@@ -64,8 +64,8 @@ fn Paper.new() -> Paper {
   Paper { rectangles: [first], lines: ["allowance third = 1 / 3", first.declaration(0, 0), ""] }
 }
 
-// Returns the pieces that an error has to name, if the addition makes a mistake.
-fn Paper.add(edit self, addition: Addition) -> (Int, Int)? {
+// If the addition makes a mistake, returns what the error has to say, and the pieces that it names.
+fn Paper.add(edit self, addition: Addition) -> (Text, Int, Int)? {
   (number, parent_number) = (@rectangles.size, Int(addition.parent) % @rectangles.size)
   parent = @rectangles[parent_number]
   side = addition.paper_side
@@ -106,7 +106,8 @@ fn Paper.add(edit self, addition: Addition) -> (Int, Int)? {
     @creases.push(if side % 2 == 0 { (2 * at + 1, 2 * level) } else { (2 * level, 2 * at + 1) })
   }
 
-  if is_too_long { (parent_number, number) } else { (try under, number) }
+  if is_too_long { return ("different lengths", parent_number, number) }
+  ("overlaps", try under, number)
 }
 
 // The knife goes wherever two neighboring squares have different owners, unless that's a crease.
@@ -158,9 +159,10 @@ fn starts_line(source: Str, at: Size, line: Int) -> Bool {
 test "cuts, creases and faults are as they are on squared paper" (additions: List<Addition>) {
   var paper = Paper()
   for addition in additions {
-    (first, second) = paper.add(addition) else continue
+    (words, first, second) = paper.add(addition) else continue
     source = paper.lines.join("\n")
     _ = carton.draw(source) catch Fault(fault) {
+      expect fault.message.contains(words)
       for piece in [first, second] {
         expect fault.remarks().any(remark => starts_line(source, remark.at, 2 * piece + 2))
       }
