@@ -37,7 +37,14 @@ fn quote(line: Str, column: Int) -> Text {
     margin.push(if character == '\t' { '\t' } else { ' ' })
   }
 
-  "  | {line}\n  | {margin}^"
+  var shown = ""
+  for character in line.chars {
+    shown.push_char(
+      if character != '\t' and character.is_unsafe_to_print() { '?' } else { character }
+    )
+  }
+
+  "  | {shown}\n  | {margin}^"
 }
 
 test "a report gives the line and column of each place" {
@@ -49,3 +56,6 @@ test "a report gives the line and column of each place" {
 
 expect Fault { at: 2, message: "cut short" }.report("a", "x\n")
   == "a:2:1: error: cut short\n  | \n  | ^"
+
+// A file can't change the terminal's colors.
+expect quote("a \u{1b}[8m b", 8) == "  | a ?[8m b\n  |        ^"
