@@ -16,3 +16,18 @@
 4. A faulty carton gives no drawing, and its error gives the line and column of both declarations.
 5. Every edge that isn't a crease is cut, and cut only once.
 6. The drawing has the sizes that I asked for, with my allowances added.
+
+## Other rules
+- Only the first fault is reported, and an earlier drawing at `--out` is then left as it was.
+- `--out` is refused if it's the carton's own file, and `--set` if it names no `param` or one twice.
+- A width or a height is more than zero before its allowances. An allowance, an inset, a corner's
+  size and any value named `thickness` can't be negative. To shorten a piece, subtract in its formula.
+- Only an allowance may follow `allow`. One that's passed to a part by its bare name is still one.
+- Panels and flaps take the same properties, but a carton needs at least one panel.
+- Creases may form a loop only if it closes on the flat sheet, so a glue seam isn't a crease.
+- Two pieces may share several creases, but no two creases may run along each other.
+- Pieces that touch without a crease between them are parted by a single cut.
+- A part's body is only evaluated when it's used, so an unused one is checked for syntax alone.
+- Formulas and uses of parts may each nest 1,000 deep.
+- The page has a margin of 5 mm, and lists the creases before the cuts. Its numbers are rounded to
+  six places, or to more if the carton's sizes are finer, so that different points never look alike.
