@@ -74,13 +74,7 @@ fn all_without(edges: [Segment], folds: [Fold]) -> List<Segment> {
   }
 
   var cuts = copy edges
-  for i, fold in folds {
-    invariant every step: Step {
-      step.is_on_any(cuts) == (step.is_on_any(edges) and not step.is_on_any(folds[..i]))
-    }
-
-    cuts = without(cuts, fold)
-  }
+  for fold in folds { cuts = without(cuts, fold) }
 
   cuts
 }

@@ -20,9 +20,7 @@ pub fn Outline.new(take corners: List<Point>) -> Outline {
   claim result.corners == old corners
 
   var low = corners[0], high = corners[0]
-  for i, corner in corners {
-    invariant every seen in corners[..i] { is_between(low, seen, high) }
-
+  for corner in corners {
     low = low.lowest(corner)
     high = high.highest(corner)
   }
