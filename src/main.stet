@@ -25,7 +25,8 @@ const byte_order_mark = "\u{feff}"
 
 // Nothing is written unless the carton has passed every check, and then it's that carton's drawing.
 claim before write_drawing(_, text) { carton.draw returned text }
-claim never uses io.save_or_print except [write_drawing]
+claim never uses files except [files.read, write_drawing]
+claim never uses Stdout except [write_drawing, cli.read, cli.report]
 
 fn write_drawing(out: Path?, drawing: Text) { io.save_or_print(out, add => add(drawing)) }
 
