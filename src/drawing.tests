@@ -48,3 +48,24 @@ test "a cut that only meets a crease is left whole" {
   cut = each(segment(0, 0, 4, 4), segment(0, 0, 0, 4), segment(4, 0, 6, 0), segment(0, 1, 4, 1))
   expect all_without([cut], [segment(0, 0, 4, 0)]) == [cut]
 }
+
+test "slanted edges of different lengths are merged, at any slope" {
+  (dx, dy) = (each(1..=3), each(-3..=3))
+  (short, long) = (segment(dx, dy, 3 * dx, 3 * dy), segment(5 * dx, 5 * dy, 0, 0))
+  expect merge([short, long]) == [long.reversed()]
+}
+
+test "mitred flaps of different heights are parted by one slit" {
+  drawing = draw(`
+    panel base { width: 4, height: 4 }
+    panel back { width: 4, height: 6 }
+    panel side { width: 4, height: 6 }
+    flap a { width: 6, height: 2, taper: [0, 2] }
+    flap b { width: 6, height: 3, taper: [3, 0] }
+    crease base.top to back.bottom
+    crease base.right to side.bottom
+    crease back.right to a.bottom
+    crease side.left to b.bottom
+    `)
+  expect listed(drawing.cuts.filter(cut => not cut.is_level_or_upright())) == "4,4-7,7"
+}
