@@ -60,6 +60,19 @@ test "creases may form a loop, if it closes on the flat sheet" {
     """
 }
 
+// Many of these edges meet at a corner, at one end or the other.
+test "a loop closes only where two edges lie along each other, from end to end" {
+  sides = ["bottom", "right", "top", "left"]
+  (own, other) = ("a.{sides[each(0..4)]}", "{each("b", "c", "d")}.{sides[each(0..4)]}")
+  (first, second) = each((own, other), (other, own))
+  closed = four_squares("crease d.bottom to a.top\ncrease {first} to {second}")
+  if "{own} {other}" is "a.right b.left" | "a.top d.bottom" {
+    expect closed == four_squares("")
+  } else {
+    expect closed.starts_with("9:1 {first} and {second} can't fold together")
+  }
+}
+
 test "a piece can't be creased to itself" {
   expect outcome([panel("a", 1, 1), "crease a.top to a.{each("top", "bottom")}"])
     == "2:1 this crease joins panel 'a' to itself\n1:1 panel 'a' is declared here"
