@@ -104,3 +104,18 @@ test "two pieces may share several creases, but no stretch is creased twice" {
   expect creased_twice(each("[0, 6]", "[3.9, 0]", "0"))
     == "3:1 this crease runs along another one\n2:1 that one is declared here"
 }
+
+test "a repeat is refused on every side, whichever way it runs" {
+  (side, facing) = each(("top", "bottom"), ("right", "left"), ("bottom", "top"), ("left", "right"))
+  (first, second) = each(("a.{side}", "b.{facing}"), ("b.{facing}", "a.{side}"))
+  (start, expected) = each(
+    ("4", "accepted"),
+    ("3.9", "3:1 this crease runs along another one\n2:1 that one is declared here"),
+  )
+  expect outcome("""
+    panel a \{ width: 10, height: 10 } panel b \{ width: 10, height: 10 }
+    crease a.{side} inset [0, 6] to b.{facing} inset [0, 6]
+    crease {first} inset [{start}, 0] to {second} inset [{start}, 0]
+    """)
+    == expected
+}
