@@ -91,6 +91,26 @@ test "each use of a part has its own pieces and values" {
     == [(0, 1), (2, 3), (1, 2)]
 }
 
+test "pieces and creases note each use that they came from, innermost first, and no other" {
+  source = `
+    part tab() { flap f { width: 1, height: 1 } crease f.top to f.left }
+    part pair() { use t = tab() crease t.f.top to t.f.left }
+    use a = pair()
+    crease a.t.f.top to a.t.f.left
+    use b = tab()
+    `
+  (t, a, b) = (
+    "2:15 'a.t' is this use of part 'tab'",
+    "3:1 'a' is this use of part 'pair'",
+    "5:1 'b' is this use of part 'tab'",
+  )
+  design = evaluate(syntax.parse(source))
+  expect design.pieces.map(piece => testing.summary(piece.fault("!", []), source))
+    == ["1:14 !\n{t}\n{a}", "1:14 !\n{b}"]
+  expect design.creases.map(crease => testing.summary(crease.fault("!", []), source))
+    == ["1:45 !\n{t}\n{a}", "2:29 !\n{a}", "4:1 !", "1:45 !\n{b}"]
+}
+
 test "a fault inside a part also points to the use" {
   expect outcome("part p(n) \{ let a = 1 / n }\nuse x = p(1)\nuse y = p(0)")
     == "1:23 this divides by zero\n3:1 'y' is this use of part 'p'"

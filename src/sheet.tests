@@ -119,3 +119,21 @@ test "a repeat is refused on every side, whichever way it runs" {
     """)
     == expected
 }
+
+// No piece is named in these errors, so only the creases can say which uses they came from.
+test "a repeat points to the uses that each crease came from" {
+  source = `
+    part pair() {
+      panel a { width: 10, height: 10 } panel b { width: 10, height: 10 }
+      crease a.top to b.bottom
+      # again
+    }
+    part outer() { use inner = pair() }
+    use x = outer()
+    `
+  uses = "6:16 'x.inner' is this use of part 'pair'\n7:1 'x' is this use of part 'outer'"
+  expect outcome(source.replace("# again", "crease b.bottom to a.top"))
+    == "4:3 this crease runs along another one\n3:3 that one is declared here\n{uses}"
+  expect outcome(source + "\ncrease x.inner.a.top to x.inner.b.bottom")
+    == "8:1 this crease runs along another one\n3:3 that one is declared here\n{uses}"
+}
