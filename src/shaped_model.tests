@@ -4,6 +4,7 @@
 // own.
 import random { Rng }
 import ./carton
+import ./fault { Fault }
 import ./polygons { Line, Spot, fragments, share_area, sides_of, square }
 
 type Style = plain | taper | chamfer | round
@@ -100,7 +101,9 @@ fn Pose.against(own: Line, target: Line) -> Pose {
   panic("the lines are equally long")
 }
 
-data Piece { name: Text, blank: Blank, pose: Pose }
+// `origin` is the line that declares it, and those of the uses that it came from.
+data Piece { name: Text = "", blank: Blank, pose: Pose, origin: List<Text> = [] }
+data Crease { line: Line, origin: List<Text> }
 
 fn Piece.corners(self) -> List<Spot> { @blank.corners().map(spot => @pose.spot(spot)) }
 
@@ -119,7 +122,7 @@ const preamble = `
 // `parts` and `body` are the lines of the file, after the preamble.
 data Carton {
   pieces: List<Piece> = [],
-  creases: List<Line> = [],
+  creases: List<Crease> = [],
   parts: List<Text> = [],
   body: List<Text> = [],
 }
@@ -148,7 +151,14 @@ fn Carton.add_piece(edit self, blank: Blank, pose: Pose, is_from_part: Bool) {
         + ", round: [{size[4]} * unit, {size[5]} * unit] }"
     }
   )
-  @pieces.push(Piece { name: if is_from_part { "{name}.f" } else { name }, blank, pose })
+  declared = @body[@body.size - 1]
+  @pieces.push(
+    if is_from_part {
+      Piece { name: "{name}.f", blank, pose, origin: [preamble.lines()[6], declared] }
+    } else {
+      Piece { name, blank, pose, origin: [declared] }
+    }
+  )
 }
 
 fn Carton.edge(self, stretch: Stretch) -> Text {
@@ -158,8 +168,9 @@ fn Carton.edge(self, stretch: Stretch) -> Text {
 }
 
 fn Carton.add_crease(edit self, first: Stretch, second: Stretch) {
-  @body.push("crease {@edge(first)} to {@edge(second)}")
-  @creases.push(@line(first))
+  declared = "crease {@edge(first)} to {@edge(second)}  # {@creases.size}"
+  @body.push(declared)
+  @creases.push(Crease { line: @line(first), origin: [declared] })
 }
 
 // Moves all that's declared so far into a part, and uses that.
@@ -167,7 +178,11 @@ fn Carton.wrap(edit self) {
   name = "w{@parts.size}"
   @parts += ["part {name}() \{"] + @body + ["}"]
   @body = ["use {name} = {name}()"]
-  for edit piece in @pieces { piece.name = "{name}.{piece.name}" }
+  for edit crease in @creases { crease.origin += @body }
+  for edit piece in @pieces {
+    piece.name = "{name}.{piece.name}"
+    piece.origin += @body
+  }
 }
 
 fn Blank.stretches(self, piece: Int, length: Int) -> List<Stretch> {
@@ -187,16 +202,24 @@ fn Carton.stretches(self, length: Int) -> List<Stretch> {
   stretches
 }
 
-// Creases a new piece to one that's there, unless it would overlap.
-fn Carton.attach(edit self, edit rng: Rng) {
+// A new piece, and the two stretches that would join it to the carton.
+data Addition { piece: Piece, held: Stretch, free: Stretch }
+
+fn Carton.propose(self, edit rng: Rng) -> Addition? {
   (blank, length) = (Blank.random(edit rng), 1 + rng.below(2))
   (held_choices, free_choices) = (@stretches(length), blank.stretches(@pieces.size, length))
-  (some(held), some(free)) = (rng.choice(held_choices), rng.choice(free_choices)) else return
-  pose = Pose.against(blank.line(free), @line(held))
-  corners = Piece { name: "", blank, pose }.corners()
-  if @pieces.any(piece => share_area(piece.corners(), corners)) { return }
+  (held, free) = (try rng.choice(held_choices), try rng.choice(free_choices))
+  Addition { piece: Piece { blank, pose: Pose.against(blank.line(free), @line(held)) }, held, free }
+}
 
-  @add_piece(blank, pose, rng.below(2) == 0)
+fn Carton.find_under(self, added: Piece) -> Size? {
+  corners = added.corners()
+  @pieces.find_where(piece => share_area(piece.corners(), corners))
+}
+
+fn Carton.attach(edit self, addition: Addition, edit rng: Rng) {
+  Addition { piece, held, free } = addition
+  @add_piece(piece.blank, piece.pose, rng.below(2) == 0)
   if rng.below(2) == 0 { @add_crease(held, free) } else { @add_crease(free, held) }
 }
 
@@ -210,15 +233,18 @@ fn Carton.contacts(self, length: Int) -> List<(Stretch, Stretch)> {
   })
 }
 
-fn Carton.is_creased(self, line: Line) -> Bool {
-  spots = ends_of(@creases + [line])
-  creased = fragments(@creases, spots)
-  fragments([line], spots).any(fragment => creased.has(fragment))
+fn Carton.find_crease_along(self, line: Line) -> Size? {
+  @creases.find_where(crease => {
+    spots = ends_of([crease.line, line])
+    creased = fragments([crease.line], spots)
+    fragments([line], spots).any(fragment => creased.has(fragment))
+  })
 }
 
 // Creases two pieces that touch, which makes a loop.
 fn Carton.close_loop(edit self, edit rng: Rng) {
-  open = @contacts(1 + rng.below(2)).filter(((first, _)) => not @is_creased(@line(first)))
+  open =
+    @contacts(1 + rng.below(2)).filter(((first, _)) => @find_crease_along(@line(first)) is none)
   if rng.choice(open) is some((first, second)) { @add_crease(first, second) }
 }
 
@@ -229,7 +255,9 @@ fn Carton.random(edit rng: Rng, steps: Int) -> Carton {
     match rng.below(20) {
       0 => made.wrap()
       1 | 2 => made.close_loop(edit rng)
-      else => made.attach(edit rng)
+      else => if made.propose(edit rng) is some(addition) {
+        if made.find_under(addition.piece) is none { made.attach(addition, edit rng) }
+      }
     }
   }
 
@@ -284,7 +312,7 @@ fn Carton.expect_drawn(self, numerator: Int, denominator: Int) {
   expect tag[7] == "0 0 {width} {height}"
 
   (creases, cuts) = (page.lines(svg, "creases"), page.lines(svg, "cuts"))
-  expect creases == @creases
+  expect creases == @creases.map(crease => crease.line)
   expect cuts.all(cut => cut.0 != cut.1)
 
   spots = ends_of(edges + creases + cuts)
@@ -305,4 +333,82 @@ test "a shaped carton is drawn as the model lays it out" (
 ) {
   var rng = random.new(seed)
   Carton.random(edit rng, steps).expect_drawn(numerator, denominator)
+}
+
+type Mistake = overlap | mismatch | open_loop | repeat
+
+// What an error has to say, and the pieces and creases that it has to point to.
+data Blame { words: Text, pieces: List<Int> = [], creases: List<Int> = [] }
+
+// Returns none, and changes nothing, if this try doesn't make the mistake.
+fn Carton.spoil(edit self, mistake: Mistake, edit rng: Rng) -> Blame? {
+  (new_piece, new_crease) = (@pieces.size, @creases.size)
+  match mistake {
+    :overlap => {
+      addition = try @propose(edit rng)
+      under = try @find_under(addition.piece)
+      @attach(addition, edit rng)
+      Blame { words: "overlaps", pieces: [under, new_piece] }
+    }
+    :mismatch => {
+      addition = try @propose(edit rng)
+      others = addition.piece.blank.stretches(new_piece, 3 - addition.free.length)
+      @attach(Addition { ..addition, free: try rng.choice(others) }, edit rng)
+      pieces: List<Int> = [addition.held.piece, new_piece]
+      Blame { words: "different lengths", pieces, creases: [new_crease] }
+    }
+    :open_loop => {
+      // Half of the time, the two edges meet at one end.
+      stretches = @stretches(1)
+      first = try rng.choice(stretches)
+      ((from, to), must_meet) = (@line(first), rng.below(2) == 0)
+      others = stretches.filter(other => {
+        (start, end) = @line(other)
+        (start == to or end == from) == must_meet and (start, end) != (to, from)
+      })
+
+      second = try rng.choice(others)
+      @add_crease(first, second)
+      words = if first.piece == second.piece { "to itself" } else { "can't fold together" }
+      Blame { words, pieces: [first.piece, second.piece], creases: [new_crease] }
+    }
+    :repeat => {
+      contacts = @contacts(1 + rng.below(2))
+      (first, second) = try rng.choice(contacts)
+      earlier = try @find_crease_along(@line(first))
+      @add_crease(first, second)
+      Blame { words: "runs along another", creases: [earlier, new_crease] }
+    }
+  }
+}
+
+fn Carton.expect_refused(self, blame: Blame) {
+  source = @source()
+  wanted =
+    blame.pieces.flat_map(i => @pieces[i].origin) + blame.creases.flat_map(i => @creases[i].origin)
+  _ = carton.draw(source, ["denominator=3"]) catch Fault(fault) {
+    expect fault.message.contains(blame.words)
+
+    // Each declaration starts its line, so this tests the columns too.
+    pointed_to = fault.remarks().map(remark => copy source[remark.at..].cut('\n').0)
+    expect Set.of(pointed_to) == Set.of(wanted)
+    return
+  }
+
+  panic("a faulty carton was drawn")
+}
+
+test "a mistake in a shaped carton is refused, and points to just what's involved" (
+  seed: Int,
+  steps: Steps,
+  mistake: Mistake,
+) {
+  var rng = random.new(seed)
+  var faulty = Carton.random(edit rng, steps)
+  for _ in 0..20 {
+    blame = faulty.spoil(mistake, edit rng) else continue
+    for _ in 0..rng.below(3) { faulty.wrap() }
+    faulty.expect_refused(blame)
+    return
+  }
 }
