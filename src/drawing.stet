@@ -3,27 +3,11 @@ import big { Integer }
 import ./fraction
 import ./geometry { Fold, Point, Segment }
 import ./sheet { Sheet }
+import ./step as steps { Step }
 
 pub type Drawing { pub readonly cuts: List<Segment>, pub readonly creases: List<Fold> }
   // No part of a crease is ever cut.
   claim every step: Step { not (step.is_on_any(@cuts) and step.is_on_any(@creases)) }
-
-// One step of the grid, going right or up from a point. Every crease is made of such steps.
-spec data Step { x: Int, y: Int, is_upright: Bool }
-
-spec fn Step.is_on(self, segment: Segment) -> Bool {
-  (x1, y1) = (segment.from.x.value(), segment.from.y.value())
-  (x2, y2) = (segment.to.x.value(), segment.to.y.value())
-  if @is_upright {
-    x1 == @x and x2 == @x and min(y1, y2) <= @y < max(y1, y2)
-  } else {
-    y1 == @y and y2 == @y and min(x1, x2) <= @x < max(x1, x2)
-  }
-}
-
-spec fn Step.is_on_any(self, segments: [Segment]) -> Bool {
-  any segment in segments { @is_on(segment) }
-}
 
 pub fn Drawing.new(sheet: Sheet) -> Drawing {
   claim result.creases == sheet.folds
@@ -90,6 +74,12 @@ fn without(take cuts: List<Segment>, fold: Fold) -> List<Segment> {
       step.is_on_any(kept) == (step.is_on_any((old cuts)[..i]) and not step.is_on(fold))
     }
 
+    prove every step: Step {
+      if step.is_on(cut) and step.is_on(fold) { cut.runs_along(fold) }
+    } by {
+      step.follows_axis(fold.from, fold.to)
+    }
+
     if cut.runs_along(fold) { kept.append(leftovers(cut, fold)) } else { kept.push(cut) }
   }
 
@@ -104,6 +94,16 @@ fn leftovers(cut: Segment, fold: Fold) -> List<Segment> {
   }
 
   (whole, gap) = (cut.forward(), fold.forward())
+  prove every step: Step {
+    (step.is_between(whole.from, gap.from) and whole.from.is_before(gap.from)
+        or step.is_between(gap.to, whole.to) and gap.to.is_before(whole.to))
+      == (step.is_on(cut) and not step.is_on(fold))
+  } by {
+    step.follows_axis(cut.from, cut.to)
+    step.follows_axis(whole.from, gap.from)
+    step.follows_axis(gap.to, whole.to)
+  }
+
   var ends = List<Segment>()
   if whole.from.is_before(gap.from) { ends.push(Segment { from: whole.from, to: gap.from }) }
   if gap.to.is_before(whole.to) { ends.push(Segment { from: gap.to, to: whole.to }) }
