@@ -1,9 +1,9 @@
 // Decides where the knife goes: along every edge of every piece, except where there's a crease.
-import big { Integer }
-import ./fraction
-import ./geometry { Fold, Point, Segment }
+import ./geometry { Fold, Segment }
+import ./outline { Outline }
 import ./sheet { Sheet }
 import ./step as steps { Step }
+import ./track as straight { Track }
 
 pub type Drawing { pub readonly cuts: List<Segment>, pub readonly creases: List<Fold> }
   // No part of a crease is ever cut.
@@ -12,41 +12,49 @@ pub type Drawing { pub readonly cuts: List<Segment>, pub readonly creases: List<
 pub fn Drawing.new(sheet: Sheet) -> Drawing {
   claim result.creases == sheet.folds
 
-  edges = merge(sheet.outlines.flat_map(outline => outline.edges()))
+  // Every edge that isn't a crease is cut, and nothing else is.
+  claim every step: Step {
+    step.is_on_any(result.cuts)
+      == (is_on_an_edge(step, sheet.outlines) and not step.is_on_any(sheet.folds))
+  }
+
+  edges = merge(all_edges(sheet.outlines))
   Drawing { cuts: all_without(edges, sheet.folds), creases: sheet.folds }
 }
 
-// The points where normal.dot(point) == limit. It's in lowest terms, so a line has only one Track.
-data Track { normal: Point, limit: Integer }
+spec fn is_on_an_edge(step: Step, outlines: [Outline]) -> Bool {
+  any outline in outlines { step.is_around(outline.corners) }
+}
 
-fn Track.through(segment: Segment) -> Track {
-  Point { x, y } = segment.to.sub(segment.from).turned(1)
-  common = x.magnitude.gcd(y.magnitude).to_integer()
-  normal = Point { x: fraction.divide_exactly(x, common), y: fraction.divide_exactly(y, common) }
-  Track { normal, limit: normal.dot(segment.from) }
+fn all_edges(outlines: [Outline]) -> List<Segment> {
+  claim every step: Step { step.is_on_any(result) == is_on_an_edge(step, outlines) }
+
+  outlines.flat_map(outline => outline.edges())
 }
 
 // Joins edges that run along each other, so that the slit between touching pieces is cut once.
 fn merge(edges: [Segment]) -> List<Segment> {
+  claim every step: Step { step.is_on_any(result) == step.is_on_any(edges) }
+
   var tracks = Map<Track, List<Segment>>()
-  for edge in edges {
+  for i, edge in edges {
+    invariant every track, segments in tracks { track.carries_all(segments) }
+    invariant every step: Step {
+      step.is_on_any(edges[..i]) == any _, segments in tracks { step.is_on_any(segments) }
+    }
+
     forward = edge.forward()
     tracks.get_or_insert(Track.through(forward), []).push(forward)
   }
 
   var merged = List<Segment>()
-  for _, edit segments in tracks {
-    segments.sort_with((a, b) => a.from.is_before(b.from))
-    var run = segments[0]
-    for segment in segments[1..] {
-      if run.to.is_before(segment.from) {
-        merged.push(replace(edit run, segment))
-      } else if run.to.is_before(segment.to) {
-        run.to = segment.to
-      }
+  for track, segments in tracks {
+    invariant every step: Step {
+      step.is_on_any(merged)
+        == any done, group in tracks { not _rest.has(done) and step.is_on_any(group) }
     }
 
-    merged.push(run)
+    merged.append(track.join(segments))
   }
 
   merged

@@ -1,4 +1,5 @@
 import ./design
+import ./geometry { Point }
 import ./grid { Grid }
 import ./syntax
 

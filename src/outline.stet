@@ -1,6 +1,7 @@
 // A piece as it lies on the sheet, and the test of whether two of them overlap.
 import big { Integer }
 import ./geometry { Point, Segment }
+import ./step as steps { Step }
 
 // The corners go counterclockwise. `low` and `high` are opposite corners of a box around them.
 pub type Outline {
@@ -29,6 +30,8 @@ pub fn Outline.new(take corners: List<Point>) -> Outline {
 }
 
 pub fn Outline.edges(self) -> List<Segment> {
+  claim every step: Step { step.is_on_any(result) == step.is_around(@corners) }
+
   List.filled_by(@corners.size, i => Segment {
     from: @corners[i],
     to: @corners[(i + 1) % @corners.size],

@@ -28,6 +28,13 @@ pub spec fn Step.is_on_any(self, segments: [Segment]) -> Bool {
   any segment in segments { @is_on(segment) }
 }
 
+// Whether the step is on the closed path through these corners.
+pub spec fn Step.is_around(self, corners: [Point]) -> Bool {
+  any i in 0..corners.size {
+    @is_between(corners[i], corners[if i + 1 == corners.size { 0 } else { i + 1 }])
+  }
+}
+
 // A level or upright step aims at just the points that are level or upright with it.
 pub proof fn Step.follows_axis(self, a: Point, b: Point) {
   claim if @is_between(a, b) and a.y.value() == b.y.value() {
