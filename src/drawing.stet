@@ -8,6 +8,8 @@ import ./track as straight { Track }
 pub type Drawing { pub readonly cuts: List<Segment>, pub readonly creases: List<Fold> }
   // No part of a crease is ever cut.
   claim every step: Step { not (step.is_on_any(@cuts) and step.is_on_any(@creases)) }
+  // Nothing is cut twice.
+  claim every step: Step { step.times_on(@cuts) <= 1 }
 
 pub fn Drawing.new(sheet: Sheet) -> Drawing {
   claim result.creases == sheet.folds
@@ -35,6 +37,7 @@ fn all_edges(outlines: [Outline]) -> List<Segment> {
 // Joins edges that run along each other, so that the slit between touching pieces is cut once.
 fn merge(edges: [Segment]) -> List<Segment> {
   claim every step: Step { step.is_on_any(result) == step.is_on_any(edges) }
+  claim every step: Step { step.times_on(result) <= 1 }
 
   var tracks = Map<Track, List<Segment>>()
   for i, edge in edges {
@@ -54,6 +57,16 @@ fn merge(edges: [Segment]) -> List<Segment> {
         == any done, group in tracks { not _rest.has(done) and step.is_on_any(group) }
     }
 
+    invariant every step: Step { step.times_on(merged) <= 1 }
+
+    prove every step: Step {
+      every other, group in tracks {
+        if step.is_on_any(segments) and step.is_on_any(group) { other == track }
+      }
+    } by {
+      straight.share_no_step(step, track, segments, other, group)
+    }
+
     merged.append(track.join(segments))
   }
 
@@ -64,6 +77,8 @@ fn all_without(edges: [Segment], folds: [Fold]) -> List<Segment> {
   claim every step: Step {
     step.is_on_any(result) == (step.is_on_any(edges) and not step.is_on_any(folds))
   }
+
+  claim every step: Step { step.times_on(result) <= step.times_on(edges) }
 
   var cuts = copy edges
   for fold in folds { cuts = without(cuts, fold) }
@@ -76,8 +91,11 @@ fn without(take cuts: List<Segment>, fold: Fold) -> List<Segment> {
     step.is_on_any(result) == (step.is_on_any(old cuts) and not step.is_on(fold))
   }
 
+  claim every step: Step { step.times_on(result) <= step.times_on(old cuts) }
+
   var kept = List<Segment>()
   for i, cut in take cuts {
+    invariant every step: Step { step.times_on(kept) <= step.times_on((old cuts)[..i]) }
     invariant every step: Step {
       step.is_on_any(kept) == (step.is_on_any((old cuts)[..i]) and not step.is_on(fold))
     }
@@ -100,6 +118,8 @@ fn leftovers(cut: Segment, fold: Fold) -> List<Segment> {
   claim every step: Step {
     step.is_on_any(result) == (step.is_on(cut) and not step.is_on(fold))
   }
+
+  claim every step: Step { step.times_on(result) <= 1 }
 
   (whole, gap) = (cut.forward(), fold.forward())
   prove every step: Step {

@@ -28,6 +28,10 @@ pub spec fn Step.is_on_any(self, segments: [Segment]) -> Bool {
   any segment in segments { @is_on(segment) }
 }
 
+pub spec fn Step.times_on(self, segments: [Segment]) -> Int {
+  segments.count(segment => @is_on(segment))
+}
+
 // Whether the step is on the closed path through these corners.
 pub spec fn Step.is_around(self, corners: [Point]) -> Bool {
   any i in 0..corners.size {

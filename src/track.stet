@@ -1,4 +1,6 @@
 // An endless straight line, and how the segments that lie on one are joined.
+part proofs/track
+
 import big { Integer }
 import ./fraction
 import ./geometry { Point, Segment }
@@ -6,6 +8,43 @@ import ./step as steps { Step }
 
 // The points where normal.dot(point) == limit. It's in lowest terms, so a line has only one Track.
 pub type Track { normal: Point, limit: Integer }
+  claim is_combination(1, @normal.x.value(), @normal.y.value())
+  claim @normal.y.value() > 0 or (@normal.y.value() == 0 and @normal.x.value() < 0)
+
+spec data Weights { first: Int, second: Int }
+
+spec fn Weights.combine(self, a: Int, b: Int) -> Int { @first * a + @second * b }
+
+// Whether multiples of a and b add up to `sum`. If they add up to 1, they have no common factor.
+spec fn is_combination(sum: Int, a: Int, b: Int) -> Bool {
+  any weights: Weights { weights.combine(a, b) == sum }
+}
+
+// Euclid's algorithm. The library has it too, but doesn't prove that its answer is the greatest.
+fn greatest_divisor(a: Integer, b: Integer) -> Integer {
+  claim result.value() >= 0 and is_combination(result.value(), a.value(), b.value())
+
+  var larger = copy a, smaller = copy b
+  spec var of_larger = Weights { first: 1, second: 0 }
+  spec var of_smaller = Weights { first: 0, second: 1 }
+  while larger.div_rem_truncated(smaller) is some(division) {
+    invariant of_larger.combine(a.value(), b.value()) == larger.value()
+    invariant of_smaller.combine(a.value(), b.value()) == smaller.value()
+
+    spec of_remainder = Weights {
+      first: of_larger.first - division.quotient.value() * of_smaller.first,
+      second: of_larger.second - division.quotient.value() * of_smaller.second,
+    }
+
+    spec of_larger = of_smaller
+    spec of_smaller = of_remainder
+    larger = replace(edit smaller, division.remainder)
+  }
+
+  prove Weights { first: -of_larger.first, second: -of_larger.second }.combine(a.value(), b.value())
+    == -larger.value()
+  larger.abs()
+}
 
 pub spec fn Track.has(self, point: Point) -> Bool {
   opaque
@@ -21,78 +60,37 @@ pub spec fn Track.carries_all(self, segments: [Segment]) -> Bool {
   every segment in segments { @carries(segment) }
 }
 
-pub spec fn Track.is_followed_by(self, step: Step) -> Bool {
-  opaque
-  (nx, ny) = (@normal.x.value(), @normal.y.value())
-  (step.across != 0 or step.up != 0)
-    and nx * step.x + ny * step.y == @limit.value()
-    and nx * step.across + ny * step.up == 0
-}
-
 pub fn Track.through(segment: Segment) -> Track {
   require segment.from.is_before(segment.to)
   claim result.carries(segment)
 
   Point { x, y } = segment.to.sub(segment.from).turned(1)
-  common = x.magnitude.gcd(y.magnitude).to_integer()
+  common = greatest_divisor(x, y)
   normal = Point { x: fraction.divide_exactly(x, common), y: fraction.divide_exactly(y, common) }
+  prove every weights: Weights {
+    if weights.combine(x.value(), y.value()) == common.value() {
+      weights.combine(normal.x.value(), normal.y.value()) == 1
+    }
+  } by {
+    prove weights.combine(normal.x.value(), normal.y.value()) * common.value()
+      == weights.combine(x.value(), y.value())
+  }
+
   Track { normal, limit: normal.dot(segment.from) }
-}
-
-// On a track, only the order of its ends decides whether a segment has a step.
-proof fn Track.orders(self, step: Step, segment: Segment) {
-  require @carries(segment)
-  claim step.is_on(segment) == (@is_followed_by(step) and spans(segment, step))
-
-  (a, b) = (segment.from, segment.to)
-  (nx, ny) = (@normal.x.value(), @normal.y.value())
-  if @is_followed_by(step) {
-    are_parallel(nx, ny, a.x.value() - step.x, a.y.value() - step.y, step.across, step.up)
-    are_parallel(nx, ny, b.x.value() - step.x, b.y.value() - step.y, step.across, step.up)
-  }
-
-  if step.is_on(segment) {
-    (dx, dy) = (b.x.value() - a.x.value(), b.y.value() - a.y.value())
-    stays_square(nx, ny, dx, dy, step.across, step.up)
-    stays_square(nx, ny, step.across, step.up, a.x.value() - step.x, a.y.value() - step.y)
-  }
-}
-
-// Two directions that are square to a third are parallel.
-proof fn are_parallel(nx: Int, ny: Int, x1: Int, y1: Int, x2: Int, y2: Int) {
-  require nx != 0 or ny != 0, nx * x1 + ny * y1 == 0, nx * x2 + ny * y2 == 0
-  claim x1 * y2 == y1 * x2
-
-  prove nx * (x1 * y2 - y1 * x2) == y2 * (nx * x1 + ny * y1) - y1 * (nx * x2 + ny * y2)
-  prove ny * (x1 * y2 - y1 * x2) == x1 * (nx * x2 + ny * y2) - x2 * (nx * x1 + ny * y1)
-}
-
-// What's square to a direction is square to any that's parallel to it.
-proof fn stays_square(nx: Int, ny: Int, x1: Int, y1: Int, x2: Int, y2: Int) {
-  require x1 != 0 or y1 != 0, nx * x1 + ny * y1 == 0, x1 * y2 == y1 * x2
-  claim nx * x2 + ny * y2 == 0
-
-  prove x1 * (nx * x2 + ny * y2) == x2 * (nx * x1 + ny * y1) + ny * (x1 * y2 - y1 * x2)
-  prove y1 * (nx * x2 + ny * y2) == y2 * (nx * x1 + ny * y1) - nx * (x1 * y2 - y1 * x2)
-}
-
-spec fn spans(segment: Segment, step: Step) -> Bool {
-  step.is_past(segment.from) and not step.is_past(segment.to)
-}
-
-spec fn any_spans(segments: [Segment], step: Step) -> Bool {
-  any segment in segments { spans(segment, step) }
 }
 
 // Joins the segments that run along each other or meet end to end.
 pub fn Track.join(self, take segments: List<Segment>) -> List<Segment> {
   proved require @carries_all(segments)
   claim every step: Step { step.is_on_any(result) == step.is_on_any(old segments) }
+  claim every step: Step { step.times_on(result) <= 1 }
 
   segments.sort_with((a, b) => a.from.is_before(b.from))
   var joined = List<Segment>(), run = segments[0]
   for i, segment in segments {
     invariant @carries(run) and @carries_all(joined)
+    invariant every done in joined { done.to.is_before(run.from) }
+    invariant have_gaps(joined)
     invariant every later in i..segments.size { not segments[later].from.is_before(run.from) }
     invariant every step: Step {
       (any_spans(joined, step) or spans(run, step))
@@ -107,6 +105,7 @@ pub fn Track.join(self, take segments: List<Segment>) -> List<Segment> {
   }
 
   joined.push(run)
+  prove every step: Step { step.times_on(joined) <= 1 } by { @passes_once(step, joined) }
   prove every step: Step {
     step.is_on_any(joined) == (@is_followed_by(step) and any_spans(joined, step))
   } by {
@@ -120,15 +119,4 @@ pub fn Track.join(self, take segments: List<Segment>) -> List<Segment> {
   }
 
   joined
-}
-
-proof fn Track.orders_all(self, step: Step, segments: [Segment]) {
-  require @carries_all(segments)
-  claim step.is_on_any(segments) == (@is_followed_by(step) and any_spans(segments, step))
-
-  prove every segment in segments {
-    step.is_on(segment) == (@is_followed_by(step) and spans(segment, step))
-  } by {
-    @orders(step, segment)
-  }
 }
