@@ -8,8 +8,8 @@ import ./track as straight { Track }
 pub type Drawing { pub readonly cuts: List<Segment>, pub readonly creases: List<Fold> }
   // No part of a crease is ever cut.
   claim every step: Step { not (step.is_on_any(@cuts) and step.is_on_any(@creases)) }
-  // Nothing is cut twice.
-  claim every step: Step { step.times_on(@cuts) <= 1 }
+  // Nothing is cut twice, or scored twice.
+  claim every step: Step { step.times_on(@cuts) <= 1 and step.times_on(@creases) <= 1 }
 
 pub fn Drawing.new(sheet: Sheet) -> Drawing {
   claim result.creases == sheet.folds

@@ -5,10 +5,12 @@ import ./geometry { Fold }
 import ./grid { Grid }
 import ./layout
 import ./outline { Outline, lie_apart }
+import ./step as steps { Step }
 
 // The outlines are in the same order as the design's pieces.
 pub type Sheet { pub readonly outlines: List<Outline>, pub readonly folds: List<Fold> }
   claim none_overlap(@outlines)
+  claim every step: Step { step.times_on(@folds) <= 1 }
 
 spec fn none_overlap(outlines: [Outline]) -> Bool {
   every later in 0..outlines.size {
@@ -39,7 +41,21 @@ pub fn Sheet.new(design: Design, grid: Grid) -> Sheet {
 
 // A line that's scored twice may crack.
 fn refuse_repeated_creases(design: Design, folds: [Fold]) {
+  claim if succeeds {
+    every step: Step { step.times_on(folds) <= 1 }
+  }
+
   for later, fold in folds {
+    invariant every step: Step { step.times_on(folds[..later]) <= 1 }
+
+    prove every step: Step {
+      every other in folds {
+        if step.is_on(other) and step.is_on(fold) { other.runs_along(fold) }
+      }
+    } by {
+      step.follows_axis(fold.from, fold.to)
+    }
+
     earlier = folds[..later].find_where(other => other.runs_along(fold)) else continue
     first = design.creases[earlier]
     notes = [Remark { at: first.at, message: "that one is declared here" }] + first.uses
