@@ -4,10 +4,21 @@ import big { Integer }
 
 // It's always in lowest terms with a positive denominator, so `==` compares values.
 pub type Fraction { pub readonly numerator: Integer, pub readonly denominator: Integer }
+  claim @denominator.value() > 0
+
+pub spec fn Fraction.top(self) -> Int { @numerator.value() }
+pub spec fn Fraction.bottom(self) -> Int { @denominator.value() }
+
+// Whether it has the value of top / bottom.
+pub spec fn Fraction.is_ratio(self, top: Int, bottom: Int) -> Bool {
+  @top() * bottom == top * @bottom()
+}
 
 const min_printed_places = 6
 
 pub fn Fraction.whole(n: Int) -> Fraction {
+  claim result.top() == n and result.bottom() == 1
+
   Fraction { numerator: Integer.from_int(n), denominator: Integer.from_int(1) }
 }
 
@@ -26,6 +37,7 @@ fn is_digits(text: Str) -> Bool { not text.is_empty() and text.bytes.all(b => b.
 
 fn lowest_terms(numerator: Integer, denominator: Integer) -> Fraction {
   require not denominator.is_zero()
+  claim result.is_ratio(numerator.value(), denominator.value())
 
   common = numerator.magnitude.gcd(denominator.magnitude).to_integer().mul_int(denominator.sign())
   Fraction {
@@ -47,23 +59,46 @@ pub fn Fraction.sign(self) -> Int { @numerator.sign() }
 pub fn Fraction.neg(self) -> Fraction { Fraction { ..self, numerator: @numerator.neg() } }
 
 pub fn Fraction.add(self, other: Fraction) -> Fraction {
+  claim result.is_ratio(
+    @top() * other.bottom() + other.top() * @bottom(),
+    @bottom() * other.bottom(),
+  )
+
   numerator = @numerator.mul(other.denominator).add(other.numerator.mul(@denominator))
   lowest_terms(numerator, @denominator.mul(other.denominator))
 }
 
-pub fn Fraction.sub(self, other: Fraction) -> Fraction { @add(other.neg()) }
+pub fn Fraction.sub(self, other: Fraction) -> Fraction {
+  claim result.is_ratio(
+    @top() * other.bottom() - other.top() * @bottom(),
+    @bottom() * other.bottom(),
+  )
+
+  @add(other.neg())
+}
 
 pub fn Fraction.mul(self, other: Fraction) -> Fraction {
+  claim result.is_ratio(@top() * other.top(), @bottom() * other.bottom())
+
   lowest_terms(@numerator.mul(other.numerator), @denominator.mul(other.denominator))
 }
 
 // Returns none if `other` is zero.
 pub fn Fraction.div(self, other: Fraction) -> Fraction? {
+  claim (result is none) == (other.top() == 0)
+  claim if result is some(quotient) {
+    quotient.is_ratio(@top() * other.bottom(), @bottom() * other.top())
+  }
+
   if other.sign() == 0 { return none }
   lowest_terms(@numerator.mul(other.denominator), @denominator.mul(other.numerator))
 }
 
-pub fn Fraction.is_less_than(self, other: Fraction) -> Bool { @sub(other).sign() < 0 }
+pub fn Fraction.is_less_than(self, other: Fraction) -> Bool {
+  claim result == (@top() * other.bottom() < other.top() * @bottom())
+
+  @sub(other).sign() < 0
+}
 
 pub Fraction is Shown {
   fn text(self) -> Text { decimal_text(@numerator, @denominator) }
