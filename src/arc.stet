@@ -4,7 +4,7 @@ import big { Integer }
 import ./fraction { Fraction }
 import ./geometry { Point }
 
-const parts_per_radius = 10_000
+pub const parts_per_radius = 10_000
 
 // The sines of 0 to 90 degrees, in parts of the radius.
 const sines = [
@@ -12,13 +12,19 @@ const sines = [
   10_000,
 ]
 
+pub spec fn is_on_grid(radius: Int) -> Bool { radius % parts_per_radius == 0 }
+
 // Returns the length that a grid has to fit, for the arc's points to be on it.
 pub fn finest_length(radius: Fraction) -> Fraction {
+  claim result.is_ratio(radius.top(), radius.bottom() * parts_per_radius)
+
   radius.div(Fraction.whole(parts_per_radius)) else panic("that isn't zero")
 }
 
 // Returns a quarter circle about the origin, from (radius, 0) to (0, radius).
 pub fn quarter(radius: Integer) -> List<Point> {
+  proved require is_on_grid(radius.value())
+
   part = fraction.divide_exactly(radius, Integer.from_int(parts_per_radius))
   List.filled_by(sines.size, i => Point {
     x: part.mul_int(sines[sines.size - 1 - i]),

@@ -1,6 +1,10 @@
 // Works out a file's declarations: every formula becomes a number, and every name what it names.
+part measures
+
+import ./arc
 import ./fault { Fault, Remark }
 import ./fraction { Fraction }
+import ./grid { Grid }
 import ./syntax { Declaration, Formula, PieceKind, Side, TrimStyle, ValueKind }
 import ./tokens { Name }
 
@@ -32,8 +36,28 @@ pub data Edge { piece: Size, side: Side, inset: (Fraction, Fraction) }
 
 // Returns the length on the flat sheet.
 pub fn Dimension.total(self) -> Fraction {
+  claim every grid: Grid {
+    if @fits(grid) { grid.fits(result) and grid.count(result) == @steps(grid) }
+  }
+
   var total = @nominal
-  for allowance in @allowances { total = total.add(allowance.length) }
+  for i, allowance in @allowances {
+    invariant every grid: Grid {
+      if @fits(grid) {
+        grid.fits(total)
+          and grid.count(total)
+            == grid.count(@nominal) + @allowances[..i].sum(each_one => grid.count(each_one.length))
+      }
+    }
+
+    longer = total.add(allowance.length)
+    prove every grid: Grid { grid.adds_up(total, allowance.length, longer) } by {
+      grid.sum_fits(total, allowance.length, longer)
+    }
+
+    total = longer
+  }
+
   total
 }
 

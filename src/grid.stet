@@ -1,47 +1,115 @@
 // Each carton gets a grid that's fine enough for all of its lengths to be whole numbers of steps.
 // So the geometry never rounds, and "touches" and "overlaps" are told apart exactly.
+part proofs/grid
+
 import big { Integer }
 import ./arc
-import ./design { Design }
+import ./design { Design, Dimension, Edge, Trim, trim_fits }
 import ./fraction { Fraction }
 
 pub type Grid { steps_per_mm: Integer = Integer.from_int(1) }
+  claim @steps_per_mm.value() > 0
+
+// How many whole steps a length has.
+pub spec fn Grid.count(self, length: Fraction) -> Int {
+  opaque
+  length.top() * @steps_per_mm.value() / length.bottom()
+}
+
+// Whether those steps are all of it.
+pub spec fn Grid.fits(self, length: Fraction) -> Bool {
+  opaque
+  @count(length) * length.bottom() == length.top() * @steps_per_mm.value()
+}
 
 pub fn Grid.fitting(design: Design) -> Grid {
-  var grid = Grid {}
-  for piece in design.pieces {
-    for dimension in [piece.width, piece.height] {
-      grid.refine(dimension.nominal)
-      for allowance in dimension.allowances { grid.refine(allowance.length) }
-    }
+  claim design.fits(result)
 
-    for corner in [piece.top_left, piece.top_right] {
-      some(trim) = corner else continue
-      grid.refine(if trim.style is :round { arc.finest_length(trim.size) } else { trim.size })
-    }
+  var grid = Grid {}
+  for i, piece in design.pieces {
+    invariant every done in design.pieces[..i] { done.fits(grid) }
+
+    grid.fit_dimension(piece.width)
+    grid.fit_dimension(piece.height)
+    grid.fit_corner(piece.top_left)
+    grid.fit_corner(piece.top_right)
   }
 
-  for crease in design.creases {
-    for edge in [crease.first, crease.second] {
-      grid.refine(edge.inset.0)
-      grid.refine(edge.inset.1)
-    }
+  for i, crease in design.creases {
+    invariant every piece in design.pieces { piece.fits(grid) }
+    invariant every done in design.creases[..i] { done.first.fits(grid) and done.second.fits(grid) }
+
+    grid.fit_edge(crease.first)
+    grid.fit_edge(crease.second)
   }
 
   grid
 }
 
-fn Grid.refine(edit self, length: Fraction) {
-  common = @steps_per_mm.magnitude.gcd(length.denominator.magnitude).to_integer()
-  @steps_per_mm = @steps_per_mm.mul(fraction.divide_exactly(length.denominator, common))
+// Whatever fitted the other grid fits this one.
+spec fn Grid.keeps(self, other: Grid) -> Bool {
+  every length: Fraction {
+    if other.fits(length) {
+      @fits(length) and (arc.is_on_grid(@count(length)) or not arc.is_on_grid(other.count(length)))
+    }
+  }
 }
 
-// The length has to be a whole number of millimeters, or made of the design's own lengths.
+fn Grid.fit_dimension(edit self, dimension: Dimension) {
+  claim dimension.fits(self) and @keeps(old self)
+
+  @refine(dimension.nominal)
+  for i, allowance in dimension.allowances {
+    invariant @keeps(old self) and @fits(dimension.nominal)
+    invariant every done in dimension.allowances[..i] { @fits(done.length) }
+
+    @refine(allowance.length)
+  }
+}
+
+fn Grid.fit_corner(edit self, corner: Trim?) {
+  claim trim_fits(corner, self) and @keeps(old self)
+
+  trim = corner else return
+  if trim.style is :round {
+    finest = arc.finest_length(trim.size)
+    @refine(finest)
+    proof @multiple_fits(finest, trim.size, arc.parts_per_radius)
+  } else {
+    @refine(trim.size)
+  }
+}
+
+fn Grid.fit_edge(edit self, edge: Edge) {
+  claim edge.fits(self) and @keeps(old self)
+
+  @refine(edge.inset.0)
+  @refine(edge.inset.1)
+}
+
+fn Grid.refine(edit self, length: Fraction) {
+  claim @fits(length) and @keeps(old self)
+
+  // The library's gcd isn't proved, but these two divisions test that it divides both numbers.
+  common = @steps_per_mm.magnitude.gcd(length.denominator.magnitude).to_integer()
+  spare = fraction.divide_exactly(@steps_per_mm, common)
+  missing = fraction.divide_exactly(length.denominator, common)
+  @steps_per_mm = spare.mul(length.denominator)
+
+  prove @steps_per_mm.value() == (old self).steps_per_mm.value() * missing.value()
+  proof @has_count(length, length.top() * spare.value())
+  proof @finer_keeps(old self, missing.value())
+}
+
 pub fn Grid.steps(self, length: Fraction) -> Integer {
+  proved require @fits(length)
   claim result.value() * length.denominator.value()
     == length.numerator.value() * @steps_per_mm.value()
+  claim result.value() == @count(length)
 
-  fraction.divide_exactly(length.numerator.mul(@steps_per_mm), length.denominator)
+  steps = fraction.divide_exactly(length.numerator.mul(@steps_per_mm), length.denominator)
+  proof @has_count(length, steps.value())
+  steps
 }
 
 // Writes a number of steps in millimeters.

@@ -22,6 +22,8 @@ fn Joint.of(first: Hinge, second: Hinge) -> Joint? {
 }
 
 pub fn Joint.new(crease: Crease, design: Design, grid: Grid) -> Joint {
+  proved require design.fits(grid), crease.first.fits(grid), crease.second.fits(grid)
+
   first = find_hinge(crease.first, crease, design, grid)
   second = find_hinge(crease.second, crease, design, grid)
   Joint.of(first, second) else {
@@ -32,6 +34,8 @@ pub fn Joint.new(crease: Crease, design: Design, grid: Grid) -> Joint {
 }
 
 fn find_hinge(edge: Edge, crease: Crease, design: Design, grid: Grid) -> Hinge {
+  proved require design.fits(grid), edge.fits(grid)
+
   piece = design.pieces[edge.piece]
   whole = Shape(piece, grid).edge(edge.side) else {
     message = "{design.edge_name(edge)} can't fold, since it's tapered or trimmed away"
@@ -57,6 +61,8 @@ fn along(side: Side, distance: Integer) -> Point {
 
 // Points to the edge's piece, with the sum that gives the edge's length.
 fn explain(edge: Edge, design: Design, grid: Grid) -> List<Remark> {
+  proved require design.fits(grid), edge.fits(grid)
+
   piece = design.pieces[edge.piece]
   is_level = edge.side is :bottom | :top
   dimension = if is_level { piece.width } else { piece.height }
@@ -72,7 +78,7 @@ fn explain(edge: Edge, design: Design, grid: Grid) -> List<Remark> {
   trimmed = grid.steps(dimension.total()).sub(straight.length())
   if not trimmed.is_zero() { sum.add(" - corners {grid.mm(trimmed)}") }
 
-  inset = grid.steps(edge.inset.0.add(edge.inset.1))
+  inset = grid.steps(edge.inset.0).add(grid.steps(edge.inset.1))
   if not inset.is_zero() { sum.add(" - inset {grid.mm(inset)}") }
 
   length = straight.length().sub(inset)

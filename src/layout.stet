@@ -19,6 +19,7 @@ fn Placement.segment(self, segment: Segment) -> Segment {
 }
 
 pub fn unfold(design: Design, grid: Grid) -> Layout {
+  proved require design.fits(grid)
   claim if succeeds {
     result.outlines.size == design.pieces.size and result.folds.size == design.creases.size
   }

@@ -1,7 +1,7 @@
 // One piece by itself, with its bottom left corner at the origin. Every shape is convex.
 import big { Integer }
 import ./arc
-import ./design { Piece, Trim }
+import ./design { Piece, Trim, trim_fits }
 import ./geometry { Point, Segment }
 import ./grid { Grid }
 import ./syntax { Side }
@@ -10,6 +10,8 @@ import ./syntax { Side }
 pub type Shape { width: Integer, top_left: List<Point>, top_right: List<Point> }
 
 pub fn Shape.new(piece: Piece, grid: Grid) -> Shape {
+  proved require piece.fits(grid)
+
   width = grid.steps(piece.width.total())
   height = grid.steps(piece.height.total())
   mirrored = left_corner(piece.top_right, height, grid)
@@ -21,6 +23,8 @@ pub fn Shape.new(piece: Piece, grid: Grid) -> Shape {
 }
 
 fn left_corner(corner: Trim?, height: Integer, grid: Grid) -> List<Point> {
+  proved require trim_fits(corner, grid)
+
   zero = Integer.from_int(0)
   trim = corner else return [Point { x: zero, y: height }]
 

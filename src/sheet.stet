@@ -23,6 +23,7 @@ spec fn are_apart(a: Outline, b: Outline) -> Bool {
 }
 
 pub fn Sheet.new(design: Design, grid: Grid) -> Sheet {
+  proved require design.fits(grid)
   claim if succeeds {
     result.outlines.size == design.pieces.size and result.folds.size == design.creases.size
   }
