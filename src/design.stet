@@ -1,5 +1,5 @@
 // Works out a file's declarations: every formula becomes a number, and every name what it names.
-part measures
+part measures, proofs/design
 
 import ./arc
 import ./fault { Fault, Remark }
@@ -12,27 +12,39 @@ import ./tokens { Name }
 pub data Design { pieces: List<Piece> = [], creases: List<Crease> = [] }
 
 // `uses` points to the uses of parts that a piece or a crease came from, innermost first.
-pub data Piece {
-  at: Size,
-  uses: List<Remark>,
-  kind: PieceKind,
-  name: Text,
-  width: Dimension,
-  height: Dimension,
-  top_left: Trim?,
-  top_right: Trim?,
+pub type Piece {
+  pub readonly at: Size,
+  pub readonly uses: List<Remark>,
+  pub readonly kind: PieceKind,
+  pub readonly name: Text,
+  pub readonly width: Dimension,
+  pub readonly height: Dimension,
+  pub readonly top_left: Trim?,
+  pub readonly top_right: Trim?,
 }
+  claim every grid: Grid {
+    if @fits(grid) { @has_room_for_corners(grid) }
+  }
 
-pub data Dimension { nominal: Fraction, allowances: List<Allowance> }
-pub data Allowance { name: Text, length: Fraction }
+pub type Dimension { pub readonly nominal: Fraction, pub readonly allowances: List<Allowance> }
+  claim @nominal.top() > 0
 
-// `size` is how much it takes off the top edge, and is more than zero.
-pub data Trim { style: TrimStyle, size: Fraction }
+pub type Allowance { pub readonly name: Text, pub readonly length: Fraction }
+  claim @length.top() >= 0
+
+// `size` is how much it takes off the top edge.
+pub type Trim { pub readonly style: TrimStyle, pub readonly size: Fraction }
+  claim @size.top() > 0
 
 pub data Crease { at: Size, uses: List<Remark>, first: Edge, second: Edge }
 
 // `piece` is a position in the design's pieces. `inset` starts with the left or the bottom end.
-pub data Edge { piece: Size, side: Side, inset: (Fraction, Fraction) }
+pub type Edge {
+  pub readonly piece: Size,
+  pub readonly side: Side,
+  pub readonly inset: (Fraction, Fraction),
+}
+  claim @inset.0.top() >= 0 and @inset.1.top() >= 0
 
 // Returns the length on the flat sheet.
 pub fn Dimension.total(self) -> Fraction {
@@ -80,7 +92,8 @@ pub fn Crease.fault(self, message: Str, notes: [Remark]) -> Fault {
 
 pub fn Design.edge_name(self, edge: Edge) -> Text { "{@pieces[edge.piece].name}.{edge.side.name}" }
 
-data Value { at: Size, kind: ValueKind, number: Fraction }
+type Value { at: Size, kind: ValueKind, number: Fraction }
+  claim @kind is not :allowance or @number.top() >= 0
 
 // A piece, or else the name of a use, whose own pieces are listed under paths such as top.lid.
 data Member { at: Size, piece: Size? }
@@ -182,8 +195,11 @@ fn Scope.arguments(self, use: syntax.Use, part: syntax.Part) -> Map<Text, Value>
 
     // An allowance that's passed by its name is still one, so the part can `allow` it.
     argument = use.arguments[i]
-    kind = if argument.expression is :name(passed) { @value(passed).kind } else { :constant }
-    values[name.text] = Value { at: name.at, kind, number: @number(argument) }
+    values[name.text] = if argument.expression is :name(passed) {
+      Value { ..@value(passed), at: name.at }
+    } else {
+      Value { at: name.at, kind: :constant, number: @number(argument) }
+    }
   }
 
   values
@@ -242,22 +258,66 @@ fn Scope.piece(self, piece: syntax.Piece) -> Piece {
   name = @prefix + piece.name.text
   width = @dimension(piece.width, "the width of '{name}'")
   height = @dimension(piece.height, "the height of '{name}'")
-  top_left = @corner(piece.trims.map(trim => (trim.style, trim.sizes.0)), height.total())
-  top_right = @corner(piece.trims.map(trim => (trim.style, trim.sizes.1)), height.total())
+  (across, up) = (width.total(), height.total())
+  top_left = @corner(piece.trims.map(trim => (trim.style, trim.sizes.0)), up)
+  top_right = @corner(piece.trims.map(trim => (trim.style, trim.sizes.1)), up)
 
-  trimmed = (top_left?.size else Fraction.whole(0)).add(top_right?.size else Fraction.whole(0))
-  if width.total().is_less_than(trimmed) {
-    message = "the corners of '{name}' take {trimmed} mm, but it's only {width.total()} mm wide"
+  trimmed = total_trim(top_left, top_right)
+  if across.is_less_than(trimmed) {
+    message = "the corners of '{name}' take {trimmed} mm, but it's only {across} mm wide"
     fail Fault { at: piece.at, message }
+  }
+
+  prove every grid: Grid {
+    if width.fits(grid)
+        and height.fits(grid)
+        and trim_fits(top_left, grid)
+        and trim_fits(top_right, grid) {
+      grid.count(trimmed) <= width.steps(grid)
+        and shoulder(top_left, height.steps(grid), grid) >= 0
+        and shoulder(top_right, height.steps(grid), grid) >= 0
+    }
+  } by {
+    grid.keeps_order(across, trimmed)
+    height.is_positive(grid)
+    has_shoulder(top_left, up, grid)
+    has_shoulder(top_right, up, grid)
   }
 
   Piece { at: piece.at, uses: [], kind: piece.kind, name, width, height, top_left, top_right }
 }
 
+// Returns how much the two corners take off the top edge.
+fn total_trim(top_left: Trim?, top_right: Trim?) -> Fraction {
+  claim every grid: Grid {
+    if trim_fits(top_left, grid) and trim_fits(top_right, grid) {
+      grid.fits(result)
+        and grid.count(result) == trim_steps(top_left, grid) + trim_steps(top_right, grid)
+    }
+  }
+
+  zero = Fraction.whole(0)
+  (left, right) = (top_left?.size else zero, top_right?.size else zero)
+  total = left.add(right)
+  prove every grid: Grid {
+    grid.fits(zero) and grid.count(zero) == 0 and grid.adds_up(left, right, total)
+  } by {
+    grid.whole_fits(zero)
+    grid.keeps_sign(zero)
+    grid.sum_fits(left, right, total)
+  }
+
+  total
+}
+
 // Returns the one trim, of those given for a corner, whose size isn't zero.
 fn Scope.corner(self, trims: [(TrimStyle, Formula)], height: Fraction) -> Trim? {
+  claim if succeeds { is_no_higher(result, height) }
+
   var chosen: Trim? = none
   for (style, formula) in trims {
+    invariant is_no_higher(chosen, height)
+
     size = @length(formula, "'{style.name}'")
     if size.sign() == 0 { continue }
 

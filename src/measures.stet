@@ -29,3 +29,29 @@ pub spec fn Edge.fits(self, grid: Grid) -> Bool { grid.fits(@inset.0) and grid.f
 pub spec fn Dimension.steps(self, grid: Grid) -> Int {
   grid.count(@nominal) + @allowances.sum(allowance => grid.count(allowance.length))
 }
+
+// How much a corner takes off the top edge.
+pub spec fn trim_steps(corner: Trim?, grid: Grid) -> Int {
+  if corner is some(trim) { grid.count(trim.size) } else { 0 }
+}
+
+// How high the side below a corner stays upright.
+pub spec fn shoulder(corner: Trim?, height: Int, grid: Grid) -> Int {
+  if corner is some(trim) and trim.style is :taper { 0 } else { height - trim_steps(corner, grid) }
+}
+
+// The length of a side's straight part: the declared size and its allowances, less the corners.
+pub spec fn Piece.side_length(self, side: Side, grid: Grid) -> Int {
+  match side {
+    :bottom => @width.steps(grid)
+    :right => shoulder(@top_right, @height.steps(grid), grid)
+    :top => @width.steps(grid) - trim_steps(@top_left, grid) - trim_steps(@top_right, grid)
+    :left => shoulder(@top_left, @height.steps(grid), grid)
+  }
+}
+
+spec fn Piece.has_room_for_corners(self, grid: Grid) -> Bool {
+  @side_length(:top, grid) >= 0
+    and @side_length(:left, grid) >= 0
+    and @side_length(:right, grid) >= 0
+}

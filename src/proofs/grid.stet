@@ -53,3 +53,23 @@ pub proof fn Grid.sum_fits(self, a: Fraction, b: Fraction, sum: Fraction) {
     @has_count(sum, steps)
   }
 }
+
+pub proof fn Grid.keeps_sign(self, length: Fraction) {
+  claim if @fits(length) {
+    (@count(length) > 0) == (length.top() > 0) and (@count(length) < 0) == (length.top() < 0)
+  }
+}
+
+pub proof fn Grid.keeps_order(self, a: Fraction, b: Fraction) {
+  claim if @fits(a) and @fits(b) {
+    (@count(a) < @count(b)) == (a.top() * b.bottom() < b.top() * a.bottom())
+  }
+
+  if @fits(a) and @fits(b) {
+    scale = @steps_per_mm.value()
+    prove @count(a) * a.bottom() == a.top() * scale and @count(b) * b.bottom() == b.top() * scale
+    prove (@count(b) - @count(a)) * (a.bottom() * b.bottom())
+      == (b.top() * a.bottom() - a.top() * b.bottom()) * scale
+    prove a.bottom() * b.bottom() > 0
+  }
+}
