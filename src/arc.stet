@@ -2,7 +2,7 @@
 // They stay within 0.13% of the radius from a true circle.
 import big { Integer }
 import ./fraction { Fraction }
-import ./geometry { Point }
+import ./geometry { Point, Spot }
 
 pub const parts_per_radius = 10_000
 
@@ -24,6 +24,9 @@ pub fn finest_length(radius: Fraction) -> Fraction {
 // Returns a quarter circle about the origin, from (radius, 0) to (0, radius).
 pub fn quarter(radius: Integer) -> List<Point> {
   proved require is_on_grid(radius.value())
+  claim result.size > 0
+  claim result[0].spot() == Spot { x: radius.value(), y: 0 }
+  claim result[result.size - 1].spot() == Spot { x: 0, y: radius.value() }
 
   part = fraction.divide_exactly(radius, Integer.from_int(parts_per_radius))
   List.filled_by(sines.size, i => Point {

@@ -4,6 +4,7 @@ part measures, proofs/design
 import ./arc
 import ./fault { Fault, Remark }
 import ./fraction { Fraction }
+import ./geometry { Span, Spot }
 import ./grid { Grid }
 import ./syntax { Declaration, Formula, PieceKind, Side, TrimStyle, ValueKind }
 import ./tokens { Name }

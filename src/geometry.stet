@@ -10,6 +10,24 @@ pub type Fold = Segment where it.is_level_or_upright()
 // A number of quarter turns, counterclockwise.
 pub type Turn = Int where 0 <= it <= 3
 
+// A point and a segment in plain numbers, for claims.
+pub spec data Spot { x: Int, y: Int }
+pub spec data Span { from: Spot, to: Spot }
+
+pub spec fn Point.spot(self) -> Spot { Spot { x: @x.value(), y: @y.value() } }
+
+pub spec fn Segment.span(self) -> Span { Span { from: @from.spot(), to: @to.spot() } }
+
+// The length of a level or upright span.
+pub spec fn Span.length(self) -> Int { (@to.x - @from.x).abs() + (@to.y - @from.y).abs() }
+
+pub proof fn Point.equals_by_spot(self, other: Point) {
+  claim (self == other) == (@spot() == other.spot())
+
+  @x.equals_by_value(other.x)
+  @y.equals_by_value(other.y)
+}
+
 pub fn Point.of(x: Int, y: Int) -> Point {
   Point { x: Integer.from_int(x), y: Integer.from_int(y) }
 }
@@ -89,6 +107,7 @@ pub spec fn Segment.length_squared(self) -> Int {
 pub fn Segment.length(self) -> Integer {
   require @is_level_or_upright()
   claim result.value() >= 0 and result.value() * result.value() == @length_squared()
+  claim result.value() == @span().length()
 
   @to.x.sub(@from.x).add(@to.y.sub(@from.y)).abs()
 }

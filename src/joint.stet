@@ -10,11 +10,21 @@ import ./syntax { Side }
 // The stretch of a piece's side that folds. It runs counterclockwise, in the piece's own frame.
 pub data Hinge { piece: Size, side: Side, line: Segment }
 
+// Whether this is the stretch that the edge declares.
+pub spec fn Hinge.is_at(self, edge: Edge, design: Design, grid: Grid) -> Bool {
+  @piece == edge.piece
+    and @side == edge.side
+    and edge.piece < design.pieces.size
+    and design.edge_length(edge, grid) > 0
+    and @line.span() == edge.span(design.pieces[edge.piece], grid)
+}
+
 pub type Joint { pub readonly first: Hinge, pub readonly second: Hinge }
   claim @first.line.length_squared() == @second.line.length_squared()
 
 fn Joint.of(first: Hinge, second: Hinge) -> Joint? {
   claim (result is none) == (first.line.length_squared() != second.line.length_squared())
+  claim (result is none) == (first.line.span().length() != second.line.span().length())
   claim if result is some(joint) { joint.first == first and joint.second == second }
 
   if first.line.length().compare(second.line.length()) != 0 { return none }
@@ -23,6 +33,14 @@ fn Joint.of(first: Hinge, second: Hinge) -> Joint? {
 
 pub fn Joint.new(crease: Crease, design: Design, grid: Grid) -> Joint {
   proved require design.fits(grid), crease.first.fits(grid), crease.second.fits(grid)
+  claim if succeeds {
+    result.first.is_at(crease.first, design, grid)
+      and result.second.is_at(crease.second, design, grid)
+  }
+
+  // A crease is accepted just when its edges are declared equally long, and have something to fold.
+  spec length = design.edge_length(crease.first, grid)
+  claim succeeds == (length > 0 and length == design.edge_length(crease.second, grid))
 
   first = find_hinge(crease.first, crease, design, grid)
   second = find_hinge(crease.second, crease, design, grid)
@@ -35,8 +53,17 @@ pub fn Joint.new(crease: Crease, design: Design, grid: Grid) -> Joint {
 
 fn find_hinge(edge: Edge, crease: Crease, design: Design, grid: Grid) -> Hinge {
   proved require design.fits(grid), edge.fits(grid)
+  claim succeeds == (design.edge_length(edge, grid) > 0)
+  claim if succeeds { result.is_at(edge, design, grid) }
+  claim if succeeds {
+    result.line.is_level_or_upright()
+      and result.line.span().length() == design.edge_length(edge, grid)
+  }
 
+  proof grid.keeps_sign(edge.inset.0)
+  proof grid.keeps_sign(edge.inset.1)
   piece = design.pieces[edge.piece]
+  proof piece.width.is_positive(grid)
   whole = Shape(piece, grid).edge(edge.side) else {
     message = "{design.edge_name(edge)} can't fold, since it's tapered or trimmed away"
     fail crease.fault(message, piece.declaration())

@@ -55,3 +55,37 @@ spec fn Piece.has_room_for_corners(self, grid: Grid) -> Bool {
     and @side_length(:left, grid) >= 0
     and @side_length(:right, grid) >= 0
 }
+
+// The length that folds: the side's straight part, less the insets.
+pub spec fn Edge.length(self, piece: Piece, grid: Grid) -> Int {
+  piece.side_length(@side, grid) - grid.count(@inset.0) - grid.count(@inset.1)
+}
+
+pub spec fn Design.edge_length(self, edge: Edge, grid: Grid) -> Int {
+  if @pieces.get(edge.piece) is some(piece) { edge.length(piece, grid) } else { 0 }
+}
+
+// Where a stretch of a side lies, when the piece's bottom left corner is at the origin. `near` and
+// `far` are measured from the left or the bottom end of its straight part. It runs
+// counterclockwise.
+pub spec fn Piece.stretch(self, side: Side, near: Int, far: Int, grid: Grid) -> Span {
+  (width, height, start) = (@width.steps(grid), @height.steps(grid), trim_steps(@top_left, grid))
+  match side {
+    :bottom => Span { from: Spot { x: near, y: 0 }, to: Spot { x: far, y: 0 } }
+    :right => Span { from: Spot { x: width, y: near }, to: Spot { x: width, y: far } }
+    :top => Span {
+      from: Spot { x: start + far, y: height },
+      to: Spot { x: start + near, y: height },
+    }
+    :left => Span { from: Spot { x: 0, y: far }, to: Spot { x: 0, y: near } }
+  }
+}
+
+pub spec fn Piece.side_span(self, side: Side, grid: Grid) -> Span {
+  @stretch(side, 0, @side_length(side, grid), grid)
+}
+
+pub spec fn Edge.span(self, piece: Piece, grid: Grid) -> Span {
+  near = grid.count(@inset.0)
+  piece.stretch(@side, near, near + @length(piece, grid), grid)
+}

@@ -1,16 +1,18 @@
 // One piece by itself, with its bottom left corner at the origin. Every shape is convex.
 import big { Integer }
 import ./arc
-import ./design { Piece, Trim, trim_fits }
-import ./geometry { Point, Segment }
+import ./design { Piece, Trim, shoulder, trim_fits, trim_steps }
+import ./geometry { Point, Segment, Spot }
 import ./grid { Grid }
 import ./syntax { Side }
 
 // A top corner is the points that lead from its side up to the top edge.
 pub type Shape { width: Integer, top_left: List<Point>, top_right: List<Point> }
+  claim @top_left.size > 0 and @top_right.size > 0
 
 pub fn Shape.new(piece: Piece, grid: Grid) -> Shape {
   proved require piece.fits(grid)
+  claim every side: Side { result.ends(side).span() == piece.side_span(side, grid) }
 
   width = grid.steps(piece.width.total())
   height = grid.steps(piece.height.total())
@@ -24,6 +26,9 @@ pub fn Shape.new(piece: Piece, grid: Grid) -> Shape {
 
 fn left_corner(corner: Trim?, height: Integer, grid: Grid) -> List<Point> {
   proved require trim_fits(corner, grid)
+  claim result.size > 0
+  claim result[0].spot() == Spot { x: 0, y: shoulder(corner, height.value(), grid) }
+  claim result[result.size - 1].spot() == Spot { x: trim_steps(corner, grid), y: height.value() }
 
   zero = Integer.from_int(0)
   trim = corner else return [Point { x: zero, y: height }]
@@ -53,6 +58,15 @@ fn Shape.bottom_right(self) -> Point { Point { x: @width, y: Integer.from_int(0)
 // Returns the level or upright part of a side, running counterclockwise around the piece. It's none
 // if the trims have left no such part.
 pub fn Shape.edge(self, side: Side) -> Segment? {
+  claim (result is none) == (@ends(side).from.spot() == @ends(side).to.spot())
+  claim if result is some(edge) { edge == @ends(side) }
+
+  ends = @ends(side)
+  proof ends.from.equals_by_spot(ends.to)
+  if ends.from == ends.to { none } else { ends }
+}
+
+pub fn Shape.ends(self, side: Side) -> Segment {
   (from, to) = match side {
     :bottom => (Point.of(0, 0), @bottom_right())
     :right => (@bottom_right(), @top_right[0])
@@ -60,5 +74,5 @@ pub fn Shape.edge(self, side: Side) -> Segment? {
     :left => (@top_left[0], Point.of(0, 0))
   }
 
-  if from == to { none } else { Segment { from, to } }
+  Segment { from, to }
 }
