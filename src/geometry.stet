@@ -21,6 +21,16 @@ pub spec fn Segment.span(self) -> Span { Span { from: @from.spot(), to: @to.spot
 // The length of a level or upright span.
 pub spec fn Span.length(self) -> Int { (@to.x - @from.x).abs() + (@to.y - @from.y).abs() }
 
+pub spec fn Span.reversed(self) -> Span { Span { from: @to, to: @from } }
+
+// Whether it leads from one of the corners to the next.
+pub spec fn Span.is_edge_of(self, corners: [Point]) -> Bool {
+  any i in 0..corners.size {
+    corners[i].spot() == @from
+      and corners[if i + 1 == corners.size { 0 } else { i + 1 }].spot() == @to
+  }
+}
+
 pub proof fn Point.equals_by_spot(self, other: Point) {
   claim (self == other) == (@spot() == other.spot())
 

@@ -1,10 +1,11 @@
 // Unfolds a carton: the first panel stays put, and each crease lays its other piece beside it.
-import ./design { Crease, Design }
+import ./design { Crease, Design, Edge, Piece }
 import ./fault { Fault }
-import ./geometry { Fold, Point, Segment, Turn }
+import ./geometry { Fold, Point, Segment, Span, Spot, Turn }
 import ./grid { Grid }
 import ./joint { Hinge, Joint }
 import ./shape { Shape }
+import ./syntax { Side }
 
 // There's an outline for each of the design's pieces, and a fold for each of its creases.
 pub data Layout { outlines: List<List<Point>>, folds: List<Fold> }
@@ -12,10 +13,85 @@ pub data Layout { outlines: List<List<Point>>, folds: List<Fold> }
 // A piece is turned about its own origin, and then shifted.
 data Placement { turn: Turn, shift: Point }
 
-fn Placement.point(self, point: Point) -> Point { point.turned(@turn).add(@shift) }
+fn Placement.point(self, point: Point) -> Point {
+  claim result.spot() == @moved_spot(point.spot())
+
+  point.turned(@turn).add(@shift)
+}
 
 fn Placement.segment(self, segment: Segment) -> Segment {
   Segment { from: @point(segment.from), to: @point(segment.to) }
+}
+
+spec fn Placement.moved_spot(self, spot: Spot) -> Spot {
+  (x, y) = (@shift.x.value(), @shift.y.value())
+  match @turn {
+    0 => Spot { x: x + spot.x, y: y + spot.y }
+    1 => Spot { x: x - spot.y, y: y + spot.x }
+    2 => Spot { x: x - spot.x, y: y - spot.y }
+    else => Spot { x: x + spot.y, y: y - spot.x }
+  }
+}
+
+spec fn Placement.moved(self, span: Span) -> Span {
+  Span { from: @moved_spot(span.from), to: @moved_spot(span.to) }
+}
+
+// Whether each straight side of the piece, at its declared size, is moved onto an edge of the
+// outline.
+spec fn Placement.lays(self, piece: Piece, corners: [Point], grid: Grid) -> Bool {
+  every side: Side {
+    piece.side_length(side, grid) == 0 or @moved(piece.side_span(side, grid)).is_edge_of(corners)
+  }
+}
+
+// Whether the span is where the edge's declared hinge is moved to.
+spec fn is_hinge(
+  span: Span,
+  edge: Edge,
+  design: Design,
+  placements: [Placement],
+  grid: Grid,
+) -> Bool {
+  edge.piece < min(design.pieces.size, placements.size)
+    and design.edge_length(edge, grid) > 0
+    and span == placements[edge.piece].moved(edge.span(design.pieces[edge.piece], grid))
+}
+
+spec fn Layout.follows(self, design: Design, placements: [Placement], grid: Grid) -> Bool {
+  @outlines.size == design.pieces.size == placements.size
+    and @folds.size == design.creases.size
+    and (every i, piece in design.pieces { placements[i].lays(piece, @outlines[i], grid) })
+    and every i, crease in design.creases {
+      is_hinge(@folds[i].span(), crease.first, design, placements, grid)
+        and is_hinge(@folds[i].span().reversed(), crease.second, design, placements, grid)
+    }
+}
+
+// Whether the pieces can be turned and shifted so that each lies in its outline, and each fold is
+// both of its crease's hinges.
+pub spec fn Layout.is_of(self, design: Design, grid: Grid) -> Bool {
+  any placements: List<Placement> { @follows(design, placements, grid) }
+}
+
+fn Placement.outline(self, piece: Piece, grid: Grid) -> List<Point> {
+  proved require piece.fits(grid)
+  claim @lays(piece, result, grid)
+
+  corners = Shape(piece, grid).corners()
+  placed = corners.map(corner => @point(corner))
+  prove every span: Span {
+    if span.is_edge_of(corners) { @moved(span).is_edge_of(placed) }
+  }
+
+  prove every side: Side {
+    piece.side_span(side, grid).length() == piece.side_length(side, grid)
+  } by {
+    cases side
+    piece.width.is_positive(grid)
+  }
+
+  placed
 }
 
 pub fn unfold(design: Design, grid: Grid) -> Layout {
@@ -24,11 +100,22 @@ pub fn unfold(design: Design, grid: Grid) -> Layout {
     result.outlines.size == design.pieces.size and result.folds.size == design.creases.size
   }
 
+  claim if succeeds { result.is_of(design, grid) }
+
   joints = design.creases.map(crease => Joint(crease, design, grid))
   placements = place_pieces(design, joints)
 
   var folds = List<Fold>()
   for i, joint in joints {
+    invariant folds.size == i
+    invariant every k in 0..i {
+      joints[k].first.piece < placements.size
+        and joints[k].second.piece < placements.size
+        and folds[k].span() == placements[joints[k].first.piece].moved(joints[k].first.line.span())
+        and folds[k].span().reversed()
+          == placements[joints[k].second.piece].moved(joints[k].second.line.span())
+    }
+
     // Where creases form a loop, the last one finds both of its pieces already placed.
     fold = placements[joint.first.piece].segment(joint.first.line)
     facing = placements[joint.second.piece].segment(joint.second.line)
@@ -38,13 +125,22 @@ pub fn unfold(design: Design, grid: Grid) -> Layout {
 
   var outlines = List<List<Point>>()
   for i, piece in design.pieces {
-    outlines.push(Shape(piece, grid).corners().map(corner => placements[i].point(corner)))
+    invariant outlines.size == i
+    invariant every k in 0..i {
+      k < placements.size and placements[k].lays(design.pieces[k], outlines[k], grid)
+    }
+
+    outlines.push(placements[i].outline(piece, grid))
   }
 
-  Layout { outlines, folds }
+  layout = Layout { outlines, folds }
+  prove layout.follows(design, placements, grid)
+  layout
 }
 
 fn place_pieces(design: Design, joints: [Joint]) -> List<Placement> {
+  claim if succeeds { result.size == design.pieces.size }
+
   anchor = design.pieces.find_where(piece => piece.kind is :panel)
     else fail Fault { at: 0, message: "a carton needs at least one panel" }
 

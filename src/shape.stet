@@ -1,8 +1,10 @@
 // One piece by itself, with its bottom left corner at the origin. Every shape is convex.
+part proofs/shape
+
 import big { Integer }
 import ./arc
 import ./design { Piece, Trim, shoulder, trim_fits, trim_steps }
-import ./geometry { Point, Segment, Spot }
+import ./geometry { Point, Segment, Span, Spot }
 import ./grid { Grid }
 import ./syntax { Side }
 
@@ -46,10 +48,41 @@ fn left_corner(corner: Trim?, height: Integer, grid: Grid) -> List<Point> {
 
 // Returns the corners, counterclockwise from the origin. No two are the same.
 pub fn Shape.corners(self) -> List<Point> {
-  origin = Point.of(0, 0)
-  var corners = [origin, @bottom_right()] + @top_right + @top_left.reversed()
+  claim every side: Side {
+    @ends(side).span().length() == 0 or @ends(side).span().is_edge_of(result)
+  }
+
+  path = [Point.of(0, 0), @bottom_right()] + @top_right + @top_left.reversed()
+  spec top = 2 + @top_right.size
+  prove @ends(:bottom).span().length() == 0 or are_neighbors(path, path[0], path[1])
+  prove @ends(:right) == Segment { from: path[1], to: path[2] }
+  prove @ends(:top) == Segment { from: path[top - 1], to: path[top] }
+  prove @ends(:left) == Segment { from: path[path.size - 1], to: path[0] }
+  prove every side: Side { @ends(side).span().is_edge_of(path) } by { cases side }
+  without_repeats(path)
+}
+
+// Drops each corner of a closed path that's the same as the one before it.
+fn without_repeats(path: [Point]) -> List<Point> {
+  require path.size > 0
+  claim every span: Span {
+    if span.length() > 0 and span.is_edge_of(path) { span.is_edge_of(result) }
+  }
+
+  var corners = copy path
   corners.dedup()
-  if corners.last() == origin { _ = corners.pop() }
+  proof dedup_keeps_first(path)
+  prove every i in 1..path.size {
+    if path[i - 1] != path[i] { are_neighbors(corners, path[i - 1], path[i]) }
+  } by {
+    dedup_keeps_neighbors(path, i)
+  }
+
+  prove every span: Span {
+    if span.length() > 0 and span.is_edge_of(path) { span.is_edge_of(corners) }
+  }
+
+  if corners.last() == path[0] { _ = corners.pop() }
   corners
 }
 

@@ -3,7 +3,7 @@ import ./design { Design }
 import ./fault { Remark }
 import ./geometry { Fold }
 import ./grid { Grid }
-import ./layout
+import ./layout { Layout }
 import ./outline { Outline, lie_apart }
 import ./step as steps { Step }
 
@@ -22,11 +22,17 @@ spec fn are_apart(a: Outline, b: Outline) -> Bool {
   lie_apart(a.corners, b.corners) or lie_apart(b.corners, a.corners)
 }
 
+spec fn Sheet.layout(self) -> Layout {
+  Layout { outlines: @outlines.map(outline => outline.corners), folds: @folds }
+}
+
 pub fn Sheet.new(design: Design, grid: Grid) -> Sheet {
   proved require design.fits(grid)
   claim if succeeds {
     result.outlines.size == design.pieces.size and result.folds.size == design.creases.size
   }
+
+  claim if succeeds { result.layout().is_of(design, grid) }
 
   unfolded = layout.unfold(design, grid)
   outlines = unfolded.outlines.map(corners => Outline(corners))
