@@ -1,10 +1,13 @@
 // Unfolds a carton: the first panel stays put, and each crease lays its other piece beside it.
+part proofs/layout
+
 import ./design { Crease, Design, Edge, Piece }
 import ./fault { Fault }
 import ./geometry { Fold, Point, Segment, Span, Spot, Turn }
 import ./grid { Grid }
 import ./joint { Hinge, Joint }
 import ./shape { Shape }
+import ./step as steps { Step }
 import ./syntax { Side }
 
 // There's an outline for each of the design's pieces, and a fold for each of its creases.
@@ -72,6 +75,21 @@ spec fn Layout.follows(self, design: Design, placements: [Placement], grid: Grid
 // both of its crease's hinges.
 pub spec fn Layout.is_of(self, design: Design, grid: Grid) -> Bool {
   any placements: List<Placement> { @follows(design, placements, grid) }
+}
+
+// Whether the fold is as long as both of the crease's edges are declared to be, and all of it lies
+// on the outlines of two different pieces, which are the ones that the crease names.
+pub spec fn Layout.joins(self, crease: Crease, fold: Fold, design: Design, grid: Grid) -> Bool {
+  (first, second) = (crease.first.piece, crease.second.piece)
+  first != second
+    and max(first, second) < @outlines.size
+    and 0 < fold.span().length() == design.edge_length(crease.first, grid)
+    and fold.span().length() == design.edge_length(crease.second, grid)
+    and every step: Step {
+      if step.is_on(fold) {
+        step.is_around(@outlines[first]) and step.is_around(@outlines[second])
+      }
+    }
 }
 
 fn Placement.outline(self, piece: Piece, grid: Grid) -> List<Point> {

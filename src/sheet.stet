@@ -34,6 +34,15 @@ pub fn Sheet.new(design: Design, grid: Grid) -> Sheet {
 
   claim if succeeds { result.layout().is_of(design, grid) }
 
+  // No crease is scored in the waste, across a piece's face, or between edges that don't match.
+  claim if succeeds {
+    every i, crease in design.creases {
+      result.layout().joins(crease, result.folds[i], design, grid)
+    }
+  } by {
+    result.layout().holds_together(design, grid, i)
+  }
+
   unfolded = layout.unfold(design, grid)
   outlines = unfolded.outlines.map(corners => Outline(corners))
   if find_overlap(outlines) is some((earlier, later)) {
