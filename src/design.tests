@@ -116,6 +116,20 @@ test "a fault inside a part also points to the use" {
     == "1:23 this divides by zero\n3:1 'y' is this use of part 'p'"
 }
 
+test "a fault inside nested parts keeps its own notes, and points to every use" {
+  source = `
+    part inner() { let a = 1 let a = 2 }
+    part outer() { use i = inner() }
+    use o = outer()
+    `
+  expect outcome(source) == """
+    1:30 'a' is declared twice
+    1:20 it's first declared here
+    2:16 'o.i' is this use of part 'inner'
+    3:1 'o' is this use of part 'outer'
+    """
+}
+
 test "a part sees only the values and parts above it, and none of the pieces" {
   expect outcome(`part p() { let a = b } let b = 1 use x = p()`)
     .starts_with("1:20 no value named 'b'")

@@ -36,6 +36,18 @@ test "a mismatch points to the crease and both pieces, and shows its sums" {
     """
 }
 
+test "a mismatch shows the sum for whichever side is named" {
+  (side, sum) = each(
+    ("bottom", "76.5 mm: width 80 + fold 0.5"),
+    ("top", "74.5 mm: width 80 + fold 0.5 - corners 2"),
+    ("left", "26 mm: height 30 with no allowance"),
+    ("right", "24 mm: height 30 with no allowance - corners 2"),
+  )
+  source =
+    wall_and_lid("80 allow fold, chamfer: [0, 2]", "1", "wall.{side} inset [1, 3] to lid.top")
+  expect outcome(source).lines()[1] == "2:1 wall.{side} is {sum} - inset 4"
+}
+
 test "the smallest difference is a mismatch, and can be seen in the message" {
   expect outcome(wall_and_lid("1 / 3", "0.333333333")).starts_with(
     "4:1 this crease joins edges of different lengths, 0.3333333333 mm and 0.333333333 mm"
@@ -65,4 +77,26 @@ test "only the straight part of a trimmed side folds" {
     4:1 wall.left can't fold, since it's tapered or trimmed away
     2:1 panel 'wall' is declared here
     """
+}
+
+test "an edge that can't fold points to its own piece and that piece's use" {
+  (edge, error, note) = each(
+    (
+      "t.f.left",
+      "t.f.left can't fold, since it's tapered or trimmed away",
+      "flap 't.f' is declared here",
+    ),
+    (
+      "t.f.top inset 4",
+      "the inset leaves nothing of t.f.top to fold",
+      "t.f.top is 0 mm: width 10 with no allowance - corners 2 - inset 8",
+    ),
+  )
+  expect outcome("""
+    part tab() \{ flap f \{ width: 10, height: 5, taper: 1 } }
+    panel wall \{ width: 10, height: 10 }
+    use t = tab()
+    crease {each("{edge} to wall.top", "wall.top to {edge}")}
+    """)
+    == "4:1 {error}\n1:14 {note}\n3:1 't' is this use of part 'tab'"
 }

@@ -85,3 +85,17 @@ test "every piece has to be joined to the first panel" {
     == "2:1 no creases join panel 'b' to panel 'a', so it would fall out\n"
       + "1:1 panel 'a' is declared here"
 }
+
+test "a loose piece points to the first panel, and to the uses of both" {
+  expect outcome([
+    `part tab() { flap f { width: 1, height: 1 } }`,
+    `part wall() { panel p { width: 1, height: 1 } }`,
+    "use t = tab()",
+    "use w = wall()",
+  ]) == """
+    1:14 no creases join flap 't.f' to panel 'w.p', so it would fall out
+    3:1 't' is this use of part 'tab'
+    2:15 panel 'w.p' is declared here
+    4:1 'w' is this use of part 'wall'
+    """
+}

@@ -39,6 +39,12 @@ test "a file from Windows gives the same drawing" with scenarios {
   })
 }
 
+test "a byte order mark doesn't count as a column" with scenarios {
+  with_carton("{byte_order_mark}let a = b", () => {
+    expect run_command("box").stderr.starts_with("box:1:9: error: ")
+  })
+}
+
 test "a mismatch stops the drawing, and names both declarations" with scenarios {
   stderr = `
     box:5:1: error: this crease joins edges of different lengths, 40.5 mm and 40 mm
