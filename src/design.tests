@@ -56,6 +56,12 @@ test "a length that no carton could have is refused" {
     == "1:52 this inset is -1 mm, but can't be negative"
 }
 
+test "neither end's inset can be negative, and nor can any value named thickness" {
+  expect outcome(`panel a { width: 1, height: 1 } crease a.top to a.left inset [0, -1]`)
+    == "1:66 this inset is -1 mm, but can't be negative"
+  expect outcome("let thickness = -1") == "1:17 the thickness is -1 mm, but can't be negative"
+}
+
 test "trims have to fit the piece, with its allowances" {
   expect outcome(`allowance a = 1 flap f { width: 3 allow a, height: 1 allow a, round: 2 }`)
     == "f 4x2"
@@ -90,6 +96,22 @@ test "each use of a part has its own pieces and values" {
   expect creases.map(crease => (crease.first.piece, crease.second.piece))
     == [(0, 1), (2, 3), (1, 2)]
 }
+
+test "an argument is an allowance only if it's the bare name of one" {
+  argument = each("1", "plain", "fold + 0", "-1")
+  source = """
+    allowance fold = 1 let plain = 1
+    part tab(extra) \{ flap f \{ width: 5 allow extra, height: 5 } }
+    use t = tab({argument})
+    """
+  expect outcome(source) == """
+    2:43 'extra' isn't an allowance
+    2:10 it's declared here
+    3:1 't' is this use of part 'tab'
+    """
+}
+
+expect outcome(`part unused() { panel p { width: 1 / 0, height: missing } }`) == ""
 
 test "pieces and creases note each use that they came from, innermost first, and no other" {
   source = `
@@ -158,7 +180,8 @@ test "a part is used as it's declared" {
 test "parts that are nested too deeply are refused" {
   var source = "part p0() \{}\n"
   for i in 1..=1100 { source.add("part p{i}() \{ use u = p{i - 1}() }\n") }
-  expect outcome(source + "use u = p1100()")
+  expect outcome(source + "use u = p999()") == ""
+  expect outcome(source + "use u = {each("p1000", "p1100")}()")
     .lines()[0]
     .ends_with("parts are nested too deeply here")
 }

@@ -111,6 +111,13 @@ test "a bad --set is refused" with scenarios {
   })
 }
 
+test "--set can't replace a value that follows from others" with scenarios {
+  with_carton(card.replace("param", "let"), () => {
+    stderr = "carton: --set: 'thickness' isn't a parameter; the file has none\n"
+    expect run_command("box -s thickness=1") == CommandResult { exit_code: 2, stderr }
+  })
+}
+
 test "trouble with files has its own exit codes" with scenarios {
   with_carton(card, () => {
     expect run_command("x")

@@ -40,6 +40,7 @@ test "bad syntax is refused at the place that's wrong" {
   expect refusal("panel a \{ width: 1 allow 2 }")
     == "25: expected an allowance's name, but found '2'"
   expect refusal("panel a \{") == "9: expected a property or '}', but found the end of the file"
+  expect refusal("use a = tab(1 2)") == "14: expected ',' or ')', but found '2'"
   expect refusal("crease a.top b.top") == "13: expected 'to', but found 'b'"
   expect refusal("crease a.up to b.top")
     == "9: 'up' isn't a side; there are top, bottom, left and right"
