@@ -194,8 +194,10 @@ fn Scope.arguments(self, use: syntax.Use, part: syntax.Part) -> Map<Text, Value>
   for i, name in part.parameters {
     if values.get(name.text) is some(earlier) { fail declared_twice(name, earlier.at) }
 
-    // An allowance that's passed by its name is still one, so the part can `allow` it.
     argument = use.arguments[i]
+    if name.text == "thickness" { _ = @length(argument, "the thickness") }
+
+    // An allowance that's passed by its name is still one, so the part can `allow` it.
     values[name.text] = if argument.expression is :name(passed) {
       Value { ..@value(passed), at: name.at }
     } else {

@@ -62,6 +62,13 @@ test "neither end's inset can be negative, and nor can any value named thickness
   expect outcome("let thickness = -1") == "1:17 the thickness is -1 mm, but can't be negative"
 }
 
+test "a part's parameter named thickness can't be negative either" {
+  source = `let below = -1 part p(thickness) {} use x = p`
+  expect outcome("{source}({each("-1", "below")})")
+    == "1:47 the thickness is -1 mm, but can't be negative"
+  expect outcome("{source}(0)") == ""
+}
+
 test "trims have to fit the piece, with its allowances" {
   expect outcome(`allowance a = 1 flap f { width: 3 allow a, height: 1 allow a, round: 2 }`)
     == "f 4x2"
