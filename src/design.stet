@@ -283,6 +283,8 @@ fn Scope.piece(self, piece: syntax.Piece) -> Piece {
   } by {
     grid.keeps_order(across, trimmed)
     height.is_positive(grid)
+
+    // Neither corner is higher than the piece.
     has_shoulder(top_left, up, grid)
     has_shoulder(top_right, up, grid)
   }
@@ -305,8 +307,6 @@ fn total_trim(top_left: Trim?, top_right: Trim?) -> Fraction {
   prove every grid: Grid {
     grid.fits(zero) and grid.count(zero) == 0 and grid.adds_up(left, right, total)
   } by {
-    grid.whole_fits(zero)
-    grid.keeps_sign(zero)
     grid.sum_fits(left, right, total)
   }
 
@@ -319,8 +319,6 @@ fn Scope.corner(self, trims: [(TrimStyle, Formula)], height: Fraction) -> Trim? 
 
   var chosen: Trim? = none
   for (style, formula) in trims {
-    invariant is_no_higher(chosen, height)
-
     size = @length(formula, "'{style.name}'")
     if size.sign() == 0 { continue }
 

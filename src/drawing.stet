@@ -95,10 +95,12 @@ fn without(take cuts: List<Segment>, fold: Fold) -> List<Segment> {
 
   var kept = List<Segment>()
   for i, cut in take cuts {
-    invariant every step: Step { step.times_on(kept) <= step.times_on((old cuts)[..i]) }
+    // What's kept is the cuts so far, less the fold.
     invariant every step: Step {
       step.is_on_any(kept) == (step.is_on_any((old cuts)[..i]) and not step.is_on(fold))
     }
+
+    invariant every step: Step { step.times_on(kept) <= step.times_on((old cuts)[..i]) }
 
     prove every step: Step {
       if step.is_on(cut) and step.is_on(fold) { cut.runs_along(fold) }

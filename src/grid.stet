@@ -59,12 +59,7 @@ fn Grid.fit_dimension(edit self, dimension: Dimension) {
   claim dimension.fits(self) and @keeps(old self)
 
   @refine(dimension.nominal)
-  for i, allowance in dimension.allowances {
-    invariant @keeps(old self) and @fits(dimension.nominal)
-    invariant every done in dimension.allowances[..i] { @fits(done.length) }
-
-    @refine(allowance.length)
-  }
+  for allowance in dimension.allowances { @refine(allowance.length) }
 }
 
 fn Grid.fit_corner(edit self, corner: Trim?) {
@@ -96,7 +91,6 @@ fn Grid.refine(edit self, length: Fraction) {
   missing = fraction.divide_exactly(length.denominator, common)
   @steps_per_mm = spare.mul(length.denominator)
 
-  prove @steps_per_mm.value() == (old self).steps_per_mm.value() * missing.value()
   proof @has_count(length, length.top() * spare.value())
   proof @finer_keeps(old self, missing.value())
 }
@@ -107,9 +101,7 @@ pub fn Grid.steps(self, length: Fraction) -> Integer {
     == length.numerator.value() * @steps_per_mm.value()
   claim result.value() == @count(length)
 
-  steps = fraction.divide_exactly(length.numerator.mul(@steps_per_mm), length.denominator)
-  proof @has_count(length, steps.value())
-  steps
+  fraction.divide_exactly(length.numerator.mul(@steps_per_mm), length.denominator)
 }
 
 // Writes a number of steps in millimeters.

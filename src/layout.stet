@@ -102,13 +102,6 @@ fn Placement.outline(self, piece: Piece, grid: Grid) -> List<Point> {
     if span.is_edge_of(corners) { @moved(span).is_edge_of(placed) }
   }
 
-  prove every side: Side {
-    piece.side_span(side, grid).length() == piece.side_length(side, grid)
-  } by {
-    cases side
-    piece.width.is_positive(grid)
-  }
-
   placed
 }
 

@@ -53,12 +53,7 @@ pub fn Shape.corners(self) -> List<Point> {
   }
 
   path = [Point.of(0, 0), @bottom_right()] + @top_right + @top_left.reversed()
-  spec top = 2 + @top_right.size
   prove @ends(:bottom).span().length() == 0 or are_neighbors(path, path[0], path[1])
-  prove @ends(:right) == Segment { from: path[1], to: path[2] }
-  prove @ends(:top) == Segment { from: path[top - 1], to: path[top] }
-  prove @ends(:left) == Segment { from: path[path.size - 1], to: path[0] }
-  prove every side: Side { @ends(side).span().is_edge_of(path) } by { cases side }
   without_repeats(path)
 }
 
@@ -76,10 +71,6 @@ fn without_repeats(path: [Point]) -> List<Point> {
     if path[i - 1] != path[i] { are_neighbors(corners, path[i - 1], path[i]) }
   } by {
     dedup_keeps_neighbors(path, i)
-  }
-
-  prove every span: Span {
-    if span.length() > 0 and span.is_edge_of(path) { span.is_edge_of(corners) }
   }
 
   if corners.last() == path[0] { _ = corners.pop() }

@@ -62,8 +62,6 @@ fn refuse_repeated_creases(design: Design, folds: [Fold]) {
   }
 
   for later, fold in folds {
-    invariant every step: Step { step.times_on(folds[..later]) <= 1 }
-
     prove every step: Step {
       every other in folds {
         if step.is_on(other) and step.is_on(fold) { other.runs_along(fold) }

@@ -50,7 +50,6 @@ pub proof fn Step.follows_axis(self, a: Point, b: Point) {
   }
 
   if @is_between(a, b) {
-    prove (b.x.value() - a.x.value()) * @up == (b.y.value() - a.y.value()) * @across
     prove if a.y.value() == b.y.value() { @up == 0 }
     prove if a.x.value() == b.x.value() { @across == 0 }
   }

@@ -17,9 +17,7 @@ fn Page.around(drawing: Drawing, grid: Grid) -> Page {
     high = high.highest(cut.from).highest(cut.to)
   }
 
-  margin_length = Fraction.whole(margin_mm)
-  proof grid.whole_fits(margin_length)
-  margin = grid.steps(margin_length)
+  margin = grid.steps(Fraction.whole(margin_mm))
   diagonal = Point { x: margin, y: margin }
   Page { grid, low: low.sub(diagonal), high: high.add(diagonal) }
 }

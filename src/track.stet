@@ -114,8 +114,6 @@ pub fn Track.join(self, take segments: List<Segment>) -> List<Segment> {
 
   prove every step: Step {
     step.is_on_any(segments) == (@is_followed_by(step) and any_spans(segments, step))
-  } by {
-    @orders_all(step, segments)
   }
 
   joined

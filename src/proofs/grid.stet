@@ -6,21 +6,10 @@ proof fn Grid.has_count(self, length: Fraction, steps: Int) {
   claim @fits(length) and @count(length) == steps
 }
 
-pub proof fn Grid.whole_fits(self, length: Fraction) {
-  require length.bottom() == 1
-  claim @fits(length)
-
-  @has_count(length, length.top() * @steps_per_mm.value())
-}
-
 proof fn Grid.multiple_fits(self, small: Fraction, large: Fraction, times: Int) {
   require @fits(small), small.is_ratio(large.top(), large.bottom() * times)
   claim @fits(large) and @count(large) == times * @count(small)
 
-  scale = @steps_per_mm.value()
-  prove @count(small) * small.bottom() == small.top() * scale
-  prove times * @count(small) * large.bottom() * small.bottom()
-    == large.top() * scale * small.bottom()
   @has_count(large, times * @count(small))
 }
 
@@ -48,7 +37,6 @@ pub proof fn Grid.sum_fits(self, a: Fraction, b: Fraction, sum: Fraction) {
   if @fits(a) and @fits(b) {
     (scale, steps, both) = (@steps_per_mm.value(), @count(a) + @count(b), a.bottom() * b.bottom())
     prove @count(a) * a.bottom() == a.top() * scale and @count(b) * b.bottom() == b.top() * scale
-    prove steps * both == (a.top() * b.bottom() + b.top() * a.bottom()) * scale
     prove steps * sum.bottom() * both == sum.top() * scale * both
     @has_count(sum, steps)
   }
@@ -67,7 +55,6 @@ pub proof fn Grid.keeps_order(self, a: Fraction, b: Fraction) {
 
   if @fits(a) and @fits(b) {
     scale = @steps_per_mm.value()
-    prove @count(a) * a.bottom() == a.top() * scale and @count(b) * b.bottom() == b.top() * scale
     prove (@count(b) - @count(a)) * (a.bottom() * b.bottom())
       == (b.top() * a.bottom() - a.top() * b.bottom()) * scale
     prove a.bottom() * b.bottom() > 0

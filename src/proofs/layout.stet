@@ -41,10 +41,9 @@ proof fn lies_on_outline(
   }
 
   grid.keeps_sign(edge.inset.0)
-  grid.keeps_sign(edge.inset.1)
   side = placement.moved(piece.side_span(edge.side, grid))
   prove side.is_edge_of(corners)
-  prove is_part_of(fold.span(), side) by { cases edge.side }
+  prove is_part_of(fold.span(), side)
   prove every step: Step {
     if step.is_on(fold) { step.is_around(corners) }
   } by {
@@ -72,5 +71,4 @@ proof fn never_faces_itself(crease: Crease, piece: Piece, placement: Placement, 
     != placement.moved(crease.second.span(piece, grid)).reversed()
 
   piece.width.is_positive(grid)
-  piece.height.is_positive(grid)
 }

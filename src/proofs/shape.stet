@@ -10,12 +10,7 @@ proof fn dedup_keeps_neighbors(points: [Point], at: Int) {
   claim are_neighbors(points.deduped(), points[at - 1], points[at])
 
   rest = points[..points.size - 1]
-  if at < rest.size {
-    dedup_keeps_neighbors(rest, at)
-  } else {
-    size = rest.deduped().size
-    prove points.deduped()[size - 1] == points[at - 1] and points.deduped()[size] == points[at]
-  }
+  if at < rest.size { dedup_keeps_neighbors(rest, at) }
 }
 
 proof fn dedup_keeps_first(points: [Point]) {

@@ -17,13 +17,10 @@ proof fn Track.orders(self, step: Step, segment: Segment) {
   (a, b) = (segment.from, segment.to)
   (nx, ny) = (@normal.x.value(), @normal.y.value())
   if @is_followed_by(step) {
-    are_parallel(nx, ny, a.x.value() - step.x, a.y.value() - step.y, step.across, step.up)
     are_parallel(nx, ny, b.x.value() - step.x, b.y.value() - step.y, step.across, step.up)
   }
 
   if step.is_on(segment) {
-    (dx, dy) = (b.x.value() - a.x.value(), b.y.value() - a.y.value())
-    stays_square(nx, ny, dx, dy, step.across, step.up)
     stays_square(nx, ny, step.across, step.up, a.x.value() - step.x, a.y.value() - step.y)
   }
 }
@@ -32,18 +29,12 @@ proof fn Track.orders(self, step: Step, segment: Segment) {
 proof fn are_parallel(nx: Int, ny: Int, x1: Int, y1: Int, x2: Int, y2: Int) {
   require nx != 0 or ny != 0, nx * x1 + ny * y1 == 0, nx * x2 + ny * y2 == 0
   claim x1 * y2 == y1 * x2
-
-  prove nx * (x1 * y2 - y1 * x2) == y2 * (nx * x1 + ny * y1) - y1 * (nx * x2 + ny * y2)
-  prove ny * (x1 * y2 - y1 * x2) == x1 * (nx * x2 + ny * y2) - x2 * (nx * x1 + ny * y1)
 }
 
 // What's square to a direction is square to any that's parallel to it.
 proof fn stays_square(nx: Int, ny: Int, x1: Int, y1: Int, x2: Int, y2: Int) {
   require x1 != 0 or y1 != 0, nx * x1 + ny * y1 == 0, x1 * y2 == y1 * x2
   claim nx * x2 + ny * y2 == 0
-
-  prove x1 * (nx * x2 + ny * y2) == x2 * (nx * x1 + ny * y1) + ny * (x1 * y2 - y1 * x2)
-  prove y1 * (nx * x2 + ny * y2) == y2 * (nx * x1 + ny * y1) - nx * (x1 * y2 - y1 * x2)
 }
 
 spec fn spans(segment: Segment, step: Step) -> Bool {
@@ -67,11 +58,6 @@ proof fn Track.passes_once(self, step: Step, segments: [Segment]) {
   if segments.last() is some(last) {
     rest = segments[..segments.size - 1]
     @passes_once(step, rest)
-    prove if step.is_on(last) {
-      every segment in rest { not step.is_on(segment) }
-    }
-
-    count_range(rest, segment => step.is_on(segment))
   }
 }
 
@@ -92,7 +78,6 @@ pub proof fn share_no_step(step: Step, a: Track, on_a: [Segment], b: Track, on_b
   claim if step.is_on_any(on_a) and step.is_on_any(on_b) { a == b }
 
   a.orders_all(step, on_a)
-  b.orders_all(step, on_b)
   if a.is_followed_by(step) and b.is_followed_by(step) { is_the_only_track(step, a, b) }
 }
 
@@ -102,6 +87,8 @@ proof fn is_the_only_track(step: Step, a: Track, b: Track) {
 
   (x1, y1) = (a.normal.x.value(), a.normal.y.value())
   (x2, y2) = (b.normal.x.value(), b.normal.y.value())
+
+  // Both normals are square to the step, and in lowest terms, so neither is longer than the other.
   are_parallel(step.across, step.up, x1, y1, x2, y2)
   is_no_longer(x1, y1, x2, y2)
   is_no_longer(x2, y2, x1, y1)
@@ -121,7 +108,6 @@ proof fn is_no_longer(x1: Int, y1: Int, x2: Int, y2: Int) {
   } by {
     times = weights.combine(x2, y2)
     prove times * x1 == weights.combine(x1, y1) * x2 + weights.second * (x1 * y2 - y1 * x2)
-    prove times * y1 == weights.combine(x1, y1) * y2 - weights.first * (x1 * y2 - y1 * x2)
     prove times * x1 == x2 and times * y1 == y2 and times != 0
   }
 }
