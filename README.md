@@ -78,18 +78,42 @@ If the example is saved as box.carton, and `back` loses one `fold`, there's no d
 
 ## What's proved, and what's tested
 
-**Proved,** of the lines and outlines that are handed to the SVG writer:
-- No cut runs along any part of a crease. Taking the creases out of the level and upright edges
-  removes nothing else, and every crease of the layout is kept.
-- No two pieces overlap: a straight line divides each pair.
-- The test of a crease's two edges passes exactly when they're the same length.
+The proofs start from the numbers that the file's formulas come to. They end at the two lists of
+lines, cuts and creases, that are handed to the SVG writer. They say what's true of any carton that's
+drawn, and not that a good one always is, or that the program never crashes.
+
+**Proved:**
+- A crease's two edges pass their test exactly when they're equally long and have something left to
+  fold. An edge's length is its declared size and its allowances, less corners and insets.
+- The drawing has one line for each crease, of just that length. It lies on the outlines of the two
+  different pieces that the crease names, on the sides that it names, between its insets. That holds
+  for a crease that closes a loop too.
+- The straight part of each side of a piece is an edge of its outline, at its declared size with its
+  allowances. A piece is only ever turned and shifted.
+- No two pieces overlap: a straight line divides each pair of outlines.
+- The cuts are the edges of those outlines, at any slope, less the creases. So no part of a crease
+  is cut, every other edge is, and nothing else is.
+- No stretch is cut twice or scored twice.
+- Adding, subtracting, multiplying, dividing and comparing two numbers is exact, and no length is
+  rounded when the pieces are laid out, however fine its fractions are.
 - A drawing is written only after the whole carton has been drawn without a fault.
 
-**Checked on every run:** the two edges of each crease land in the same place on the sheet.
+**Checked on every run:** a division that has to be exact leaves no remainder, or the program stops.
+The proofs rely on that wherever a greatest common divisor is taken out.
 
-**Only tested:** reading the file; working out sizes, allowances, insets and shapes; placing the
-pieces; that pieces which only touch are accepted; that every edge is cut, and only once; the lines
-and columns in errors; and writing the SVG. src/model.tests checks these together for rectangles,
-against a model on squared paper. Shaped pieces have tests of their own.
+**Only tested:**
+- Reading the file and `--set`, working out formulas, and expanding parts.
+- The slanted and rounded edges of an outline, that it has no other edges, and that it's convex.
+- That a good carton is accepted, such as one whose pieces only touch, and that a loose piece isn't.
+- What errors say, and their lines and columns.
+- Writing the SVG: joining cuts into paths, the page, and turning lengths into decimals.
+
+Two models follow generated cartons from their text to the SVG or the error. src/model.tests draws
+rectangles on squared paper. src/shaped_model.tests adds tapers, chamfers, rounds, parts, loops and
+fractions of a millimeter. It checks the declarations that are named for an overlap, a mismatch, a
+loop that doesn't close and a repeated crease.
+
+The terms that the claims use are in src/measures.stet, src/step.stet and src/layout.stet, and the
+lemmas are in src/proofs/.
 
 Time grows with the square of the number of pieces: 1,000 take half a second, and 4,000 take six.
