@@ -79,8 +79,8 @@ If the example is saved as box.carton, and `back` loses one `fold`, there's no d
 ## What's proved, and what's tested
 
 The proofs start from the numbers that the file's formulas come to. They end at the two lists of
-lines, cuts and creases, that are handed to the SVG writer. They say what's true of any carton that's
-drawn, and not that a good one always is, or that the program never crashes.
+lines, cuts and creases, that are handed to the SVG writer. They say what's true of any carton
+that's drawn, and not that a good one always is, or that the program never crashes.
 
 **Proved:**
 - A crease's two edges pass their test exactly when they're equally long and have something left to
