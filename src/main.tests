@@ -39,6 +39,29 @@ test "a file from Windows gives the same drawing" with scenarios {
   })
 }
 
+test "a comment doesn't hide the crease below it, if its line ends with a lone CR" with scenarios {
+  ring = `
+    panel a { width: 10, height: 10 } panel b { width: 10, height: 10 }
+    panel c { width: 10, height: 10 } panel d { width: 10, height: 10 }
+    crease a.right to b.left  crease b.top to c.bottom  crease c.left to d.right
+    # Close the ring.
+    crease d.bottom to a.top
+    `
+  with_carton(ring.replace("\n", "\r"), () => {
+    (creases, cuts) = run_command("box").stdout.cut_text(`id="cuts"`)
+    expect creases.count("<path") == 4
+    expect cuts is some(paths) and paths.contains(`"M 5 25 L 5 5 L 25 5 L 25 25 Z"`)
+  })
+}
+
+test "an error gives the right line, if lines end with a lone CR" with scenarios {
+  with_carton("let a = 1\rlet b = c\r", () => {
+    stderr = "box:2:9: error: no value named 'c' is declared before this\n"
+      + "  | let b = c\n  |         ^\n"
+    expect run_command("box") == CommandResult { exit_code: 1, stderr }
+  })
+}
+
 test "a byte order mark doesn't count as a column" with scenarios {
   with_carton("{byte_order_mark}let a = b", () => {
     expect run_command("box").stderr.starts_with("box:1:9: error: ")
