@@ -28,6 +28,8 @@
 - Two pieces may share several creases, but no two creases may run along each other.
 - Pieces that touch without a crease between them are parted by a single cut.
 - A part's body is only evaluated when it's used, so an unused one is checked for syntax alone.
+- A line ends with LF, CR LF or a lone CR. A comment also ends at Unicode's other line breaks, so it
+  never hides a declaration. Of those, a form feed counts as a space, and the rest are refused.
 - Formulas and uses of parts may each nest 1,000 deep.
 - The page has a margin of 5 mm, and lists the creases before the cuts. Its numbers are rounded to
   six places, or to more if the carton's sizes are finer, so that different points never look alike.

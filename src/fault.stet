@@ -16,8 +16,10 @@ pub fn Fault.remarks(self) -> List<Remark> {
 
 // Gives each place as FILE:LINE:COLUMN, which editors can jump to, and quotes its line.
 pub fn Fault.report(self, file_name: Str, source: Str) -> Text {
-  index = scan.LineIndex.new(source)
-  lines = source.split('\n').list()
+  // A lone CR ends a line too. This keeps every offset as it was.
+  with_lf = source.replace("\r\n", " \n").replace("\r", "\n")
+  index = scan.LineIndex.new(with_lf)
+  lines = with_lf.split('\n').list()
 
   var paragraphs = List<Text>()
   for i, remark in @remarks() {

@@ -73,6 +73,7 @@ test "no line break lets a comment hide the next line" (comment: Text?) {
   is_accepted = ending.is_usual or ending is :form_feed
   drawing = carton.draw(source) catch Fault(fault) {
     expect not is_accepted and fault.at == start.size
+    expect fault.message.ends_with("but found an unusual line break")
     return
   }
 

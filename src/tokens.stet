@@ -14,21 +14,41 @@ pub data Name { text: Text, at: Size }
 
 pub type Tokens { scanner: scan.Scanner }
 
-pub fn Tokens.new(source: Str) -> Tokens {
-  Tokens { scanner: scan.new(source, scan.Comments { line: "#" }) }
+pub fn Tokens.new(source: Str) -> Tokens { Tokens { scanner: scan.new(source) } }
+
+// These are all of Unicode's. Only LF, CR and the form feed count as spaces, so the rest are
+// refused.
+fn is_line_break(character: Char) -> Bool {
+  character is '\n' | '\r' | '\u{b}' | '\u{c}' | '\u{85}' | '\u{2028}' | '\u{2029}'
+}
+
+// Skips spaces and comments, and returns the next byte. The scanner can skip comments itself, but
+// only ends them at LF, so one would hide the declarations after any other line break.
+fn Tokens.skip_to_token(edit self) -> u8? {
+  while @scanner.skip_to_token() == '#' {
+    _ = @scanner.eat_chars_while(character => not is_line_break(character))
+  }
+
+  @scanner.peek_byte()
 }
 
 // Returns where the next token starts.
 pub fn Tokens.offset(edit self) -> Size {
-  _ = @scanner.skip_to_token()
+  _ = @skip_to_token()
   @scanner.offset()
 }
 
-pub fn Tokens.is_at_end(edit self) -> Bool { @scanner.skip_to_token() is none }
+pub fn Tokens.is_at_end(edit self) -> Bool { @skip_to_token() is none }
 
-pub fn Tokens.eat(edit self, punctuation: Str) -> Bool { @scanner.eat_token(punctuation) }
+pub fn Tokens.eat(edit self, punctuation: Str) -> Bool {
+  _ = @skip_to_token()
+  @scanner.eat(punctuation)
+}
 
-pub fn Tokens.eat_keyword(edit self, word: Str) -> Bool { @scanner.eat_keyword(word, word_bytes) }
+pub fn Tokens.eat_keyword(edit self, word: Str) -> Bool {
+  _ = @skip_to_token()
+  @scanner.eat_keyword(word, word_bytes)
+}
 
 pub fn Tokens.demand(edit self, punctuation: Str) {
   if not @eat(punctuation) { fail @unexpected("'{punctuation}'") }
@@ -36,7 +56,7 @@ pub fn Tokens.demand(edit self, punctuation: Str) {
 
 // Reads all that's joined to a leading digit, so that `3mm` is one bad number and not two tokens.
 pub fn Tokens.eat_number(edit self) -> Text? {
-  first = try @scanner.skip_to_token()
+  first = try @skip_to_token()
   if not first.is_digit() { return none }
   copy @scanner.eat_while(number_bytes)
 }
@@ -63,6 +83,7 @@ pub fn Tokens.unexpected(edit self, wanted: Str) -> Fault {
     none => "the end of the file"
     some(_) if keywords.has(word) => "the keyword '{word}'"
     some(_) if not word.is_empty() => "'{word}'"
+    some(character) if is_line_break(character) => "an unusual line break"
     some(character) => "'{character}'"
   }
 
