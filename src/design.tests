@@ -82,6 +82,13 @@ test "trims have to fit the piece, with its allowances" {
     == "1:52 one corner can't have both 'taper' and 'round'"
 }
 
+test "a trim that's barely too large is shown with the places that it takes to see that" {
+  expect outcome(`flap f { width: 9, height: 3.333333, chamfer: 10 / 3 }`)
+    == "1:47 'chamfer' is 3.3333333 mm, but the piece is only 3.333333 mm high"
+  expect outcome(`flap f { width: 20 / 3, height: 9, taper: [6.666667, 0] }`)
+    == "1:1 the corners of 'f' take 6.666667 mm, but it's only 6.6666667 mm wide"
+}
+
 test "each use of a part has its own pieces and values" {
   source = `
     param width = 7
