@@ -1,3 +1,6 @@
+import ./fault { Fault }
+import ./fraction { Fraction }
+
 const tuck_end: Str = embed "../examples/tuck-end.carton"
 const tray: Str = embed "../examples/tray.carton"
 
@@ -25,4 +28,40 @@ test "the tray is cut around its outside, and nowhere else" {
       + "L 31.3 20.3 L 35.3 35.3 L 35.3 5 L 155.9 5 L 155.9 35.3 L 159.9 20.3 L 182.2 20.3 "
       + "L 186.2 35.3 L 186.2 115.9 L 182.2 130.9 L 159.9 130.9 L 155.9 115.9 Z\"/>\n  </g>\n</svg>"
   )
+}
+
+type Term = Int where 1 <= it <= 1000
+type Places = Int where 0 <= it <= 12
+
+// Returns each length that the error gives, in order.
+fn lengths_in_error(source: Str) -> List<Fraction> {
+  _ = draw(source) catch Fault(fault) {
+    words = fault.message.words().list()
+    return words.filter_map(word => Fraction.parse(word))
+  }
+
+  panic("a faulty carton was drawn")
+}
+
+test "an error that compares two lengths shows which is the longer" (
+  top: Term,
+  bottom: Term,
+  places: Places,
+) {
+  // These are the decimals on either side of a fraction, as a designer might type them.
+  scale = Int(10).pow(places)
+  (exact, below, above) = (
+    "1 + {top} / {bottom}",
+    "1 + {(top * scale - 1) / bottom} / {scale}",
+    "1 + {top * scale / bottom + 1} / {scale}",
+  )
+  (longer, shorter) = each((exact, below), (above, exact))
+  source = each(
+    "panel a \{ width: 9999, height: {shorter}, chamfer: {longer} }",
+    "panel a \{ width: 9999, height: {shorter}, round: {longer} }",
+    "panel a \{ width: {shorter}, height: 1, taper: [{longer}, 0] }",
+    "panel a \{ width: {longer}, height: 1 } flap b \{ width: {shorter}, height: 1 }"
+      + " crease a.top to b.bottom",
+  )
+  expect lengths_in_error(source) is [first, second] and second.is_less_than(first)
 }
