@@ -267,7 +267,8 @@ fn Scope.piece(self, piece: syntax.Piece) -> Piece {
 
   trimmed = total_trim(top_left, top_right)
   if across.is_less_than(trimmed) {
-    message = "the corners of '{name}' take {trimmed} mm, but it's only {across} mm wide"
+    (needed, room) = fraction.contrast(trimmed, across)
+    message = "the corners of '{name}' take {needed} mm, but it's only {room} mm wide"
     fail Fault { at: piece.at, message }
   }
 
@@ -328,7 +329,8 @@ fn Scope.corner(self, trims: [(TrimStyle, Formula)], height: Fraction) -> Trim? 
     }
 
     if style is not :taper and height.is_less_than(size) {
-      message = "'{style.name}' is {size} mm, but the piece is only {height} mm high"
+      (needed, room) = fraction.contrast(size, height)
+      message = "'{style.name}' is {needed} mm, but the piece is only {room} mm high"
       fail Fault { at: formula.at, message }
     }
 

@@ -104,6 +104,15 @@ pub Fraction is Shown {
   fn text(self) -> Text { decimal_text(@numerator, @denominator) }
 }
 
+// Writes two numbers that are being compared, with enough places to tell them apart.
+pub fn contrast(a: Fraction, b: Fraction) -> (Text, Text) {
+  denominator = a.denominator.mul(b.denominator)
+  (
+    decimal_text(a.numerator.mul(b.denominator), denominator),
+    decimal_text(b.numerator.mul(a.denominator), denominator),
+  )
+}
+
 // Writes a quotient as a decimal. It has enough places that two different numerators over the same
 // denominator never look alike.
 pub fn decimal_text(numerator: Integer, denominator: Integer) -> Text {
