@@ -78,9 +78,10 @@ If the example is saved as box.carton, and `back` loses one `fold`, there's no d
 
 ## What's proved, and what's tested
 
-The proofs start from the numbers that the file's formulas come to. They end at the two lists of
-lines, cuts and creases, that are handed to the SVG writer. They say what's true of any carton
-that's drawn, and not that a good one always is, or that the program never crashes.
+The proofs start from the pieces and creases that were read from the file, with their formulas
+worked out and their names looked up. That those are the ones you wrote is only tested. The proofs
+end at the two lists of lines, cuts and creases, that are handed to the SVG writer. They say what's
+true of any carton that's drawn, and not that a good one always is, or that nothing crashes.
 
 **Proved:**
 - A crease's two edges pass their test exactly when they're equally long and have something left to
@@ -89,7 +90,7 @@ that's drawn, and not that a good one always is, or that the program never crash
   different pieces that the crease names, on the sides that it names, between its insets. That holds
   for a crease that closes a loop too.
 - The straight part of each side of a piece is an edge of its outline, at its declared size with its
-  allowances. A piece is only ever turned and shifted.
+  allowances. Those edges are only ever turned and shifted, all together.
 - No two pieces overlap: a straight line divides each pair of outlines.
 - The cuts are the edges of those outlines, at any slope, less the creases. So no part of a crease
   is cut, every other edge is, and nothing else is.
@@ -103,10 +104,13 @@ The proofs rely on that wherever a greatest common divisor is taken out.
 
 **Only tested:**
 - Reading the file and `--set`, working out formulas, and expanding parts.
+- That no piece, crease, allowance, corner or inset is lost on the way, and that each crease gets
+  the pieces and sides that you named.
 - The slanted and rounded edges of an outline, that it has no other edges, and that it's convex.
 - That a good carton is accepted, such as one whose pieces only touch, and that a loose piece isn't.
 - What errors say, and their lines and columns.
-- Writing the SVG: joining cuts into paths, the page, and turning lengths into decimals.
+- Writing the SVG: that each line is in the right group, joining cuts into paths, the page, and
+  turning lengths into decimals.
 
 Two models follow generated cartons from their text to the SVG or the error. src/model.tests draws
 rectangles on squared paper. src/shaped_model.tests adds tapers, chamfers, rounds, parts, loops and
@@ -116,4 +120,5 @@ loop that doesn't close and a repeated crease.
 The terms that the claims use are in src/measures.stet, src/step.stet and src/layout.stet, and the
 lemmas are in src/proofs/.
 
-Time grows with the square of the number of pieces: 1,000 take half a second, and 4,000 take six.
+Time grows with the square of the number of pieces: 1,000 take about half a second, and 4,000 take
+about 4 seconds if half of them are rounded, or 20 if all are.
