@@ -8,6 +8,11 @@
 - **Which are "both declarations" when edges don't match?** The two pieces. The crease is named too.
 - **May a file hold loose pieces?** No. One file is one carton, and a piece that no chain of creases
   joins to the first panel is an error, since it would drop out of the sheet.
+- **Should something unused be an error?** It isn't. So if I forget to `use` a part, or no formula
+  reads `thickness`, the carton is drawn without that part or any allowance, and with no warning.
+  Refusing would catch that, but a file couldn't then keep spare parts.
+- **Should a fault remove an earlier drawing at `--out`?** It doesn't, so someone who misses the
+  error could cut the old size. Removing it would lose the last good drawing to a typing mistake.
 
 ## Rules that must always hold
 1. A crease never comes out as a cut, not even in part.
@@ -30,6 +35,6 @@
 - A part's body is only evaluated when it's used, so an unused one is checked for syntax alone.
 - A line ends with LF, CR LF or a lone CR. A comment also ends at Unicode's other line breaks, so it
   never hides a declaration. Of those, a form feed counts as a space, and the rest are refused.
-- Formulas and uses of parts may each nest 1,000 deep.
+- Uses of parts may nest 1,000 deep, and a formula's parentheses and minus signs 999 deep.
 - The page has a margin of 5 mm, and lists the creases before the cuts. Its numbers are rounded to
   six places, or to more if the carton's sizes are finer, so that different points never look alike.
