@@ -1,5 +1,4 @@
 // However a file's lines end, and whatever its comments say, no declaration is lost or misplaced.
-import arrays
 import ./carton
 import ./fault { Fault }
 
@@ -36,7 +35,7 @@ fn Tail.comment_text(self) -> Text {
   " #{words}"
 }
 
-fn written_with(tails: [Tail; 8]) -> Text {
+fn written_with(tails: [Tail]) -> Text {
   var source = ""
   for i, tail in tails {
     source.add(lines[i] + tail.comment_text() + tail.ending.text)
@@ -48,8 +47,10 @@ fn written_with(tails: [Tail; 8]) -> Text {
 test "comments and usual line endings change neither a drawing nor an error's place" (
   drawn: [Tail; 8],
 ) {
-  source = written_with(arrays.map(drawn, tail => {
-    Tail { ..tail, ending: [Ending.lf, :cr_lf, :cr][Int(tail.ending) % 3] }
+  usual = Ending.all.filter(ending => ending.is_usual)
+  source = written_with(drawn[..].map(tail => Tail {
+    ..tail,
+    ending: usual[Int(tail.ending) % usual.size],
   }))
 
   expect carton.draw(source) == carton.draw(lines.join("\n"))
