@@ -1,28 +1,27 @@
 # Notes
 
 ## Open questions about the spec
-- **Where are allowances declared?** On a piece's width or height, where they make the flat piece
-  longer. A crease never adds length by itself, so the designer decides which piece takes up a fold.
-- **How close is "match"?** Exact. All arithmetic is done in fractions, so there's no tolerance. An
-  edge that's meant to be longer, such as a lid's over a narrower tuck, says so with `inset`.
-- **Which are "both declarations" when edges don't match?** The two pieces. The crease is named too.
-- **May a file hold loose pieces?** No. One file is one carton, and a piece that no chain of creases
-  joins to the first panel is an error, since it would drop out of the sheet.
-- **Should something unused be an error?** It isn't. So if I forget to `use` a part, or no formula
-  reads `thickness`, the carton is drawn without that part or any allowance, and with no warning.
-  Refusing would catch that, but a file couldn't then keep spare parts.
-- **Should a fault remove an earlier drawing at `--out`?** It doesn't, so someone who misses the
-  error could cut the old size. Removing it would lose the last good drawing to a typing mistake.
+- **Does an opening that only touches a crease "meet an outline"?** Yes, since a crease is part of
+  its piece's outline. So it isn't among the cuts that come first, and may be cut after the blank is
+  free. The same goes for a slit that starts on a crease.
 
 ## Rules that must always hold
 1. A crease never comes out as a cut, not even in part.
 2. The edges that a crease joins are the same length, once their allowances are counted.
 3. Pieces never overlap in a drawing, and pieces that only touch are never refused.
 4. A faulty carton gives no drawing, and its error gives the line and column of both declarations.
-5. Every edge that isn't a crease is cut, and cut only once.
+5. Every border of the remaining board that isn't a crease is cut once, as is every slit through it,
+   and nothing else is cut.
 6. The drawing has the sizes that I asked for, with my allowances added.
+7. Only what I cut out falls away: every piece in a drawing is still one bit of board, and all its
+   creases are whole.
 
 ## Other rules
+- Allowances are declared on a piece's width or height. A crease never adds length by itself.
+- Edges match exactly, with no tolerance. One that's meant to be longer says so with `inset`.
+- When edges don't match, the error gives the two pieces, and the crease too.
+- One file is one carton, so a piece that no chain of creases joins to the first panel is an error.
+- Something unused, such as a part or `thickness`, is no error and gets no warning.
 - Only the first fault is reported, and an earlier drawing at `--out` is then left as it was.
 - `--out` is refused if it's the carton's own file, and `--set` if it names no `param` or one twice.
 - A width or a height is more than zero before its allowances. An allowance, an inset, a corner's
@@ -32,9 +31,22 @@
 - Creases may form a loop only if it closes on the flat sheet, so a glue seam isn't a crease.
 - Two pieces may share several creases, but no two creases may run along each other.
 - Pieces that touch without a crease between them are parted by a single cut.
+- A cutout or a slit acts on its own piece alone, and whatever lies beyond that outline is ignored.
+- A notch's mouth is cut only where another piece's board touches it.
+- A cutout's width and height are above zero, and its `round` is from zero to half of either. A slit
+  has some length.
+- A cutout or a slit may touch its piece's creases only at a point, and has to reach inside its
+  outline. One that lies wholly in another's waste is no error, and cuts nothing.
+- Board that's held only at a point, or only through another piece, counts as apart. That's judged
+  after all of a piece's cutouts and slits.
+- Overlaps and edge lengths are judged on whole pieces, and before anything is cut out of them.
+- A formula can read the `width` and `height`, with allowances, of a piece that a crease could name
+  there. So a piece can't read its own, and a part can't read those of a piece outside it.
 - A part's body is only evaluated when it's used, so an unused one is checked for syntax alone.
 - A line ends with LF, CR LF or a lone CR. A comment also ends at Unicode's other line breaks, so it
   never hides a declaration. Of those, a form feed counts as a space, and the rest are refused.
 - Uses of parts may nest 1,000 deep, and a formula's parentheses and minus signs 999 deep.
-- The page has a margin of 5 mm, and lists the creases before the cuts. Its numbers are rounded to
-  six places, or to more if the carton's sizes are finer, so that different points never look alike.
+- The page fits what's left, with a margin of 5 mm. It lists the creases, then the openings and slits
+  that meet no outline, even through each other, and then the other cuts.
+- The page's numbers are rounded to six places, or to more if the carton's sizes are finer or its
+  cuts end closer together, so that different points never look alike.
