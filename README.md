@@ -41,6 +41,8 @@ and 3 if the drawing can't be written.
 A **formula** has decimals, names, `+ - * /`, parentheses, `min(…)` and `max(…)`, and is worked out
 exactly. Lengths are in millimeters. Declare each name before you use it. A part sees its own
 parameters, and the values and parts above it. Line breaks count as spaces, and `#` starts a comment.
+`lid.width` and `top.lid.height` are a piece's size with its allowances, wherever a crease could name
+that piece.
 
 | Property | Meaning |
 |-|-|

@@ -97,7 +97,10 @@ type Value { at: Size, kind: ValueKind, number: Fraction }
   claim @kind is not :allowance or @number.top() >= 0
 
 // A piece, or else the name of a use, whose own pieces are listed under paths such as top.lid.
-data Member { at: Size, piece: Size? }
+data Member { at: Size, piece: KnownPiece? }
+
+// `position` is in the design's pieces. The sizes include allowances.
+data KnownPiece { position: Size, width: Fraction, height: Fraction }
 
 // `outer` has the values that were declared above the part.
 data Part { declaration: syntax.Part, outer: Frozen<Map<Text, Value>> }
@@ -123,10 +126,7 @@ fn Builder.add_all(edit self, declarations: [Declaration], edit scope: Scope) fa
   for declaration in declarations {
     match declaration {
       :value(value) => scope.declare_value(value)
-      :piece(piece) => {
-        scope.declare_member(piece.name, @design.pieces.size)
-        @design.pieces.push(scope.piece(piece))
-      }
+      :piece(piece) => @add_piece(piece, edit scope)
       :crease(crease) => @design.creases.push(scope.crease(crease))
       :part(part) => @declare_part(part, scope)
       :use(use) => @add_use(use, edit scope) catch TooDeep(_) {
@@ -134,6 +134,17 @@ fn Builder.add_all(edit self, declarations: [Declaration], edit scope: Scope) fa
       }
     }
   }
+}
+
+// The name is only known after the piece's own formulas, so they can't read its size.
+fn Builder.add_piece(edit self, declaration: syntax.Piece, edit scope: Scope) {
+  name = declaration.name
+  scope.refuse_known_member(name)
+  piece = scope.piece(declaration)
+  (width, height) = (piece.width.total(), piece.height.total())
+  known = KnownPiece { position: @design.pieces.size, width, height }
+  scope.members[name.text] = Member { at: name.at, piece: known }
+  @design.pieces.push(piece)
 }
 
 fn Builder.declare_part(edit self, declaration: syntax.Part, scope: Scope) {
@@ -158,7 +169,8 @@ fn Builder.find_part(self, name: Name, scope: Scope) -> Frozen<Part> {
 fn Builder.add_use(edit self, use: syntax.Use, edit scope: Scope) {
   max_depth 1000  // This keeps the stack from overflowing.
 
-  scope.declare_member(use.name, none)
+  scope.refuse_known_member(use.name)
+  scope.members[use.name.text] = Member { at: use.name.at, piece: none }
   part = @find_part(use.part, scope)
   path = scope.prefix + use.name.text
   note = Remark { at: use.at, message: "'{path}' is this use of part '{use.part.text}'" }
@@ -198,7 +210,7 @@ fn Scope.arguments(self, use: syntax.Use, part: syntax.Part) -> Map<Text, Value>
     if name.text == "thickness" { _ = @length(argument, "the thickness") }
 
     // An allowance that's passed by its name is still one, so the part can `allow` it.
-    values[name.text] = if argument.expression is :name(passed) {
+    values[name.text] = if argument.expression is :reference(:value(passed)) {
       Value { ..@value(passed), at: name.at }
     } else {
       Value { at: name.at, kind: :constant, number: @number(argument) }
@@ -223,9 +235,8 @@ fn Scope.declare_value(edit self, value: syntax.Value) {
   @values[name.text] = Value { at: name.at, kind: value.kind, number }
 }
 
-fn Scope.declare_member(edit self, name: Name, piece: Size?) {
+fn Scope.refuse_known_member(self, name: Name) {
   if @members.get(name.text) is some(earlier) { fail declared_twice(name, earlier.at) }
-  @members[name.text] = Member { at: name.at, piece }
 }
 
 fn declared_twice(name: Name, earlier_at: Size) -> Fault {
@@ -243,8 +254,20 @@ fn Scope.value(self, name: Name) -> Value {
   part.outer.get(name.text) else fail undeclared(name, "value")
 }
 
+fn Scope.find_piece(self, name: Name) -> KnownPiece {
+  member = @members.get(name.text) else fail undeclared(name, "panel or flap")
+  member.piece else fail Fault {
+    at: name.at,
+    message: "'{name.text}' is a use of a part, so name one of its panels or flaps too",
+  }
+}
+
 fn Scope.number(self, formula: Formula) -> Fraction {
-  formula.expression.evaluate(name => @value(name).number)
+  formula.expression.evaluate(reference => match reference {
+    :value(name) => @value(name).number
+    :width(piece) => @find_piece(piece).width
+    :height(piece) => @find_piece(piece).height
+  })
 }
 
 // Evaluates something that may be zero, but not less.
@@ -365,12 +388,7 @@ fn Scope.crease(self, crease: syntax.Crease) -> Crease {
 }
 
 fn Scope.edge(self, edge: syntax.Edge) -> Edge {
-  member = @members.get(edge.piece.text) else fail undeclared(edge.piece, "panel or flap")
-  piece = member.piece else fail Fault {
-    at: edge.piece.at,
-    message: "'{edge.piece.text}' is a use of a part, so name one of its panels or flaps too",
-  }
-
+  piece = @find_piece(edge.piece).position
   inset = match edge.inset {
     some((start, end)) => (@length(start, "this inset"), @length(end, "this inset"))
     none => (Fraction.whole(0), Fraction.whole(0))

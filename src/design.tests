@@ -19,6 +19,29 @@ test "allowances turn the thickness into extra length" {
   expect outcome(source) == "front 81.3x40, length 39.7x10.7"
 }
 
+test "a formula reads a piece's size, with its allowances" {
+  source = `
+    allowance fold = 0.5
+    let wall = 1000
+    part tab(size) { flap f { width: size, height: 3 } flap g { width: f.height, height: f.width } }
+    panel wall { width: 8 allow fold, height: 4 allow fold + fold, taper: 1 }
+    use width = tab(wall.width)
+    allowance lip = wall.height / 10
+    flap lid { width: width.g.height allow lip, height: min(wall, width.g.width) }
+    `
+  expect outcome(source) == "wall 8.5x5, width.f 8.5x3, width.g 3x8.5, lid 9x3"
+}
+
+test "a formula reads only the pieces that a crease could name there" {
+  unknown = "no panel or flap named 'a' is declared before this"
+  expect outcome(`let w = a.width panel a { width: 1, height: 1 }`) == "1:9 {unknown}"
+  expect outcome(`panel a { width: 1, height: a.width }`) == "1:29 {unknown}"
+  expect outcome(`panel a { width: 1, height: 1 } part p() { let w = a.width } use x = p()`)
+    .starts_with("1:52 {unknown}")
+  expect outcome(`part p() {} use x = p() let w = x.width`)
+    == "1:33 'x' is a use of a part, so name one of its panels or flaps too"
+}
+
 test "a crease refers to its pieces by position" {
   source = `
     panel a { width: 9, height: 9 }

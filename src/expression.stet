@@ -15,10 +15,13 @@ type Function = min | max
 // An operator and its right operand.
 data Step { at: Size, operator: Operator, operand: Expression }
 
+// What a formula can read: a value, or a piece's size.
+pub type Reference = value(Name) | width(Name) | height(Name)
+
 // A run such as a + b - c is one flat chain, so that a long one doesn't make a deep tree.
 pub type Expression =
   | number(Fraction)
-  | name(Name)
+  | reference(Reference)
   | negated(Expression)
   | chain(Expression, List<Step>)
   | call(Function, Expression, List<Expression>)
@@ -77,7 +80,8 @@ fn parse_factor(edit tokens: Tokens) -> Expression {
   }
 
   name = tokens.name("a number or a name")
-  if not tokens.eat("(") { return :name(name) }
+  if tokens.eat(".") { return :reference(parse_size(edit tokens, name)) }
+  if not tokens.eat("(") { return :reference(:value(name)) }
 
   function = Function.from_name(name.text)
     else fail Fault { at, message: "'{name.text}' isn't a function; there are min and max" }
@@ -89,11 +93,23 @@ fn parse_factor(edit tokens: Tokens) -> Expression {
   :call(function, first, rest)
 }
 
-pub fn Expression.evaluate(self, value_of: fn(Name) -> Fraction fails Fault) -> Fraction
+fn parse_size(edit tokens: Tokens, first: Name) -> Reference {
+  (piece, last) = tokens.rest_of_path(first, "width or height")
+  match last.text {
+    "width" => :width(piece)
+    "height" => :height(piece)
+    else => fail Fault {
+      at: last.at,
+      message: "'{last.text}' isn't a piece's size; there are width and height",
+    }
+  }
+}
+
+pub fn Expression.evaluate(self, value_of: fn(Reference) -> Fraction fails Fault) -> Fraction
     fails Fault {
   match self {
     :number(number) => number
-    :name(name) => value_of(name)
+    :reference(reference) => value_of(reference)
     :negated(inner) => inner.evaluate(value_of).neg()
     :chain(first, steps) => {
       var value = first.evaluate(value_of)

@@ -18,6 +18,7 @@ test "operators have the usual precedence, and group to the left" {
 }
 
 expect outcome("min(3, 1.5, width) + max(2, width, 4) + min(7)") == "18.5"
+expect outcome("top.lid.width - lid.height / 2") == "5"
 expect outcome("1 + # a comment\n 2") == "3"
 expect outcome("width allow fold") == "10, up to 6"
 expect outcome("1" + " + 1".repeat(20_000)) == "20001"
@@ -30,5 +31,7 @@ test "a bad formula is refused at the place that's wrong" {
   expect outcome("1 + é") == "4: expected a number or a name, but found 'é'"
   expect outcome("(1 two") == "3: expected ')', but found 'two'"
   expect outcome("sin(1)") == "0: 'sin' isn't a function; there are min and max"
+  expect outcome("lid.top") == "4: 'top' isn't a piece's size; there are width and height"
+  expect outcome("lid.") == "4: expected width or height, but found the end of the file"
   expect outcome("(".repeat(5000)) == "1000: this formula is nested too deeply"
 }

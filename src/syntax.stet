@@ -158,14 +158,9 @@ fn parse_crease(edit tokens: Tokens, at: Size) -> Crease {
 }
 
 fn parse_edge(edit tokens: Tokens) -> Edge {
-  var piece = tokens.name("an edge, such as front.top")
+  first = tokens.name("an edge, such as front.top")
   tokens.demand(".")
-  var last = tokens.name("a side")
-  while tokens.eat(".") {
-    piece.text.add(".{last.text}")
-    last = tokens.name("a side")
-  }
-
+  (piece, last) = tokens.rest_of_path(first, "a side")
   side = Side.from_name(last.text) else fail Fault {
     at: last.at,
     message: "'{last.text}' isn't a side; there are top, bottom, left and right",

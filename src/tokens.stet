@@ -71,6 +71,18 @@ pub fn Tokens.name(edit self, wanted: Str) -> Name {
   Name { text: word, at }
 }
 
+// Reads the rest of a path such as top.lid.width, after its first name and dot. Returns the piece
+// that it names, and its last name, which `wanted` describes.
+pub fn Tokens.rest_of_path(edit self, take first: Name, wanted: Str) -> (Name, Name) {
+  var piece = first, last = @name(wanted)
+  while @eat(".") {
+    piece.text.add(".{last.text}")
+    last = @name(wanted)
+  }
+
+  (piece, last)
+}
+
 fn Tokens.next_word(self) -> Text {
   var ahead = copy @scanner
   copy ahead.eat_word(word_bytes)
