@@ -1,11 +1,7 @@
 import ./design
-import ./geometry { Point }
 import ./grid { Grid }
 import ./syntax
-
-fn segment(x1: Int, y1: Int, x2: Int, y2: Int) -> Segment {
-  Segment { from: Point.of(x1, y1), to: Point.of(x2, y2) }
-}
+import ./testing { segment }
 
 fn listed(segments: [Segment]) -> Text {
   segments.map(s => "{s.from.x},{s.from.y}-{s.to.x},{s.to.y}").sorted().join(" ")

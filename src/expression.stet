@@ -135,7 +135,7 @@ fn Step.apply(self, left: Fraction, right: Fraction) -> Fraction {
 
 fn Function.apply(self, left: Fraction, right: Fraction) -> Fraction {
   match self {
-    :min => if right.is_less_than(left) { right } else { left }
-    :max => if left.is_less_than(right) { right } else { left }
+    :min => left.lesser(right)
+    :max => left.greater(right)
   }
 }

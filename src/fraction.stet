@@ -30,12 +30,12 @@ pub fn Fraction.parse(text: Str) -> Fraction? {
 
   places = after_point else ""
   numerator = try Integer.parse_decimal(whole + places, max_digits: text.size)
-  lowest_terms(numerator, Integer.from_int(10).pow(places.size))
+  Fraction.ratio(numerator, Integer.from_int(10).pow(places.size))
 }
 
 fn is_digits(text: Str) -> Bool { not text.is_empty() and text.bytes.all(b => b.is_digit()) }
 
-fn lowest_terms(numerator: Integer, denominator: Integer) -> Fraction {
+pub fn Fraction.ratio(numerator: Integer, denominator: Integer) -> Fraction {
   require not denominator.is_zero()
   claim result.is_ratio(numerator.value(), denominator.value())
 
@@ -65,7 +65,7 @@ pub fn Fraction.add(self, other: Fraction) -> Fraction {
   )
 
   numerator = @numerator.mul(other.denominator).add(other.numerator.mul(@denominator))
-  lowest_terms(numerator, @denominator.mul(other.denominator))
+  Fraction.ratio(numerator, @denominator.mul(other.denominator))
 }
 
 pub fn Fraction.sub(self, other: Fraction) -> Fraction {
@@ -80,7 +80,7 @@ pub fn Fraction.sub(self, other: Fraction) -> Fraction {
 pub fn Fraction.mul(self, other: Fraction) -> Fraction {
   claim result.is_ratio(@top() * other.top(), @bottom() * other.bottom())
 
-  lowest_terms(@numerator.mul(other.numerator), @denominator.mul(other.denominator))
+  Fraction.ratio(@numerator.mul(other.numerator), @denominator.mul(other.denominator))
 }
 
 // Returns none if `other` is zero.
@@ -91,13 +91,21 @@ pub fn Fraction.div(self, other: Fraction) -> Fraction? {
   }
 
   if other.sign() == 0 { return none }
-  lowest_terms(@numerator.mul(other.denominator), @denominator.mul(other.numerator))
+  Fraction.ratio(@numerator.mul(other.denominator), @denominator.mul(other.numerator))
 }
 
 pub fn Fraction.is_less_than(self, other: Fraction) -> Bool {
   claim result == (@top() * other.bottom() < other.top() * @bottom())
 
-  @sub(other).sign() < 0
+  @numerator.mul(other.denominator).compare(other.numerator.mul(@denominator)) < 0
+}
+
+pub fn Fraction.lesser(self, other: Fraction) -> Fraction {
+  if other.is_less_than(self) { other } else { self }
+}
+
+pub fn Fraction.greater(self, other: Fraction) -> Fraction {
+  if @is_less_than(other) { other } else { self }
 }
 
 pub Fraction is Shown {

@@ -84,6 +84,8 @@ pub fn Point.turned(self, turn: Turn) -> Point {
 
 pub fn Segment.reversed(self) -> Segment { Segment { from: @to, to: @from } }
 
+pub fn Segment.heading(self) -> Point { @to.sub(@from) }
+
 // Returns the segment with its earlier end first.
 pub fn Segment.forward(self) -> Segment {
   if @to.is_before(@from) { @reversed() } else { self }

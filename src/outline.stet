@@ -1,9 +1,10 @@
-// A piece as it lies on the sheet, and the test of whether two of them overlap.
+// A piece, a cutout or a slit as it lies on the sheet, and the test of whether two of them overlap.
 import big { Integer }
 import ./geometry { Point, Segment }
 import ./step as steps { Step }
 
-// The corners go counterclockwise. `low` and `high` are opposite corners of a box around them.
+// The corners go counterclockwise, and a slit's are just its two ends. `low` and `high` are
+// opposite corners of a box around them.
 pub type Outline {
   pub readonly corners: List<Point>,
   pub readonly low: Point,
@@ -17,7 +18,7 @@ spec fn is_between(low: Point, point: Point, high: Point) -> Bool {
 }
 
 pub fn Outline.new(take corners: List<Point>) -> Outline {
-  require corners.size >= 3
+  require corners.size >= 2
   claim result.corners == old corners
 
   var low = corners[0], high = corners[0]

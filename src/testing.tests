@@ -1,6 +1,9 @@
 // Helpers that several modules' tests share.
 import scan
 import ./fault { Fault }
+import ./geometry { Point, Segment }
+import ./outline { Outline }
+import ./region { Region }
 
 // Gives a fault and its notes a line each, as LINE:COLUMN and the message.
 pub fn summary(fault: Fault, source: Str) -> Text {
@@ -10,4 +13,12 @@ pub fn summary(fault: Fault, source: Str) -> Text {
 fn place(source: Str, at: Size) -> Text {
   position = scan.position(source, at)
   "{position.line}:{position.column}"
+}
+
+pub fn segment(x1: Int, y1: Int, x2: Int, y2: Int) -> Segment {
+  Segment { from: Point.of(x1, y1), to: Point.of(x2, y2) }
+}
+
+pub fn region_of(corners: [(Int, Int)]) -> Region {
+  Region(Outline(corners.map(((x, y)) => Point.of(x, y))))
 }
