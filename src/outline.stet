@@ -39,6 +39,14 @@ pub fn Outline.edges(self) -> List<Segment> {
   })
 }
 
+// Whether their boxes have a point in common. If they don't, then nor do the outlines.
+pub fn Outline.is_near(self, other: Outline) -> Bool {
+  @low.x.compare(other.high.x) <= 0
+    and other.low.x.compare(@high.x) <= 0
+    and @low.y.compare(other.high.y) <= 0
+    and other.low.y.compare(@high.y) <= 0
+}
+
 // Whether some straight line has all of the first corners on one side, and all of the second on the
 // other. Corners may be on the line itself, so the two shapes may touch, but they share no area.
 pub spec fn lie_apart(first: [Point], second: [Point]) -> Bool {

@@ -22,3 +22,7 @@ pub fn segment(x1: Int, y1: Int, x2: Int, y2: Int) -> Segment {
 pub fn region_of(corners: [(Int, Int)]) -> Region {
   Region(Outline(corners.map(((x, y)) => Point.of(x, y))))
 }
+
+pub fn rectangle(left: Int, bottom: Int, right: Int, top: Int) -> Region {
+  region_of([(left, bottom), (right, bottom), (right, top), (left, top)])
+}

@@ -1,0 +1,88 @@
+// Finds the border of the board that's left of one piece, once its features are cut out of it.
+import ./fraction { Fraction }
+import ./geometry { Point, Segment }
+import ./outline { Outline }
+import ./region { Contact, Interval, Region }
+
+// A point in steps of the grid. These needn't be whole, since slanted lines cross between steps.
+pub data Place { x: Fraction, y: Fraction }
+
+// A straight part of the border, with board on its left. `features` has the positions of those that
+// it's an edge of, and is empty if it's on the piece's outline.
+pub data Stretch { from: Place, to: Place, heading: Point, features: List<Size> }
+
+// Orders places as `Point.is_before` does.
+pub fn Place.is_before(self, other: Place) -> Bool {
+  @x.is_less_than(other.x) or (@x == other.x and @y.is_less_than(other.y))
+}
+
+// Stretches meet only at their ends. A slit through board gives two, which run opposite ways.
+pub fn trace(piece: Region, features: [Region]) -> List<Stretch> {
+  var found = Map<(Place, Place), Stretch>()
+  everything: List<Size> = List.filled_by(features.size, i => i)
+  for edge in piece.outline.edges() {
+    for stretch in stretches_of(edge, piece, features, everything) {
+      found[(stretch.from, stretch.to)] = stretch
+    }
+  }
+
+  for i, feature in features {
+    others = everything.filter(k => k != i and features[k].outline.is_near(feature.outline))
+    for edge in feature.outline.edges() {
+      // The board is outside a feature, so it's to the left of an edge that's followed backward.
+      for stretch in stretches_of(edge.reversed(), piece, features, others) {
+        found.get_or_insert((stretch.from, stretch.to), stretch).features.push(i)
+      }
+    }
+  }
+
+  found.values()
+}
+
+// `others` has the positions of the features that might meet the line.
+fn stretches_of(line: Segment, piece: Region, features: [Region], others: [Size]) -> List<Stretch> {
+  box = Outline([line.from, line.to])
+  near = others.filter(i => features[i].outline.is_near(box))
+  contacts = near.filter_map(i => features[i].contact(line))
+  inside = piece.contact(line) else return []
+  if not inside.covers_left { return [] }
+
+  uncovered(inside.interval, contacts).map(interval => Stretch {
+    from: place_on(line, interval.start),
+    to: place_on(line, interval.end),
+    heading: line.heading(),
+    features: [],
+  })
+}
+
+// Returns the parts of `whole` that no contact covers, broken wherever one starts or ends.
+fn uncovered(whole: Interval, contacts: [Contact]) -> List<Interval> {
+  var gaps = contacts.flat_map(contact => gaps_of(contact))
+  gaps.sort_with((a, b) => a.start.is_less_than(b.start))
+
+  var parts = List<Interval>(), reached = copy whole.start
+  for gap in gaps {
+    part = Interval { start: reached, end: gap.start.lesser(whole.end) }
+    if part.has_length() { parts.push(part) }
+    reached = reached.greater(gap.end)
+  }
+
+  rest = Interval { start: reached, end: whole.end }
+  if rest.has_length() { parts.push(rest) }
+  parts
+}
+
+// A contact that leaves the board alone still breaks the line, by a gap of no length at each end.
+fn gaps_of(contact: Contact) -> List<Interval> {
+  Interval { start, end } = contact.interval
+  if contact.covers_left { return [contact.interval] }
+  [Interval { start, end: start }, Interval { start: end, end }]
+}
+
+fn place_on(line: Segment, along: Fraction) -> Place {
+  (top, bottom, heading) = (along.numerator, along.denominator, line.heading())
+  Place {
+    x: Fraction.ratio(line.from.x.mul(bottom).add(heading.x.mul(top)), bottom),
+    y: Fraction.ratio(line.from.y.mul(bottom).add(heading.y.mul(top)), bottom),
+  }
+}
