@@ -41,6 +41,10 @@ pub fn Region.has(self, point: Point) -> Bool {
 
 pub fn Interval.has_length(self) -> Bool { @start.is_less_than(@end) }
 
+pub fn Interval.meets(self, other: Interval) -> Bool {
+  not @end.is_less_than(other.start) and not other.end.is_less_than(@start)
+}
+
 // Returns none if no point of the line is in the region.
 pub fn Region.contact(self, line: Segment) -> Contact? {
   left = line.heading().turned(1)

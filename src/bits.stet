@@ -1,0 +1,115 @@
+// Tells how many bits of board a border encloses, and which feature to blame if there are several.
+import ./border { Place, Stretch }
+import ./geometry { Point }
+import ./region { Region }
+
+// A closed walk with board on its left. Each bit has one around it, and one for each of its holes.
+pub data Loop { stretches: List<Stretch> }
+
+// Keeping left at every junction never crosses to board that's held only at that point.
+pub fn loops(border: [Stretch]) -> List<Loop> {
+  var leaving = Map<Place, List<Size>>()
+  for i, stretch in border { leaving.get_or_insert(stretch.from, []).push(i) }
+
+  var found = List<Loop>(), is_walked = List.filled(border.size, false)
+  for first in 0..border.size {
+    var stretches = List<Stretch>(), at = first
+    while not is_walked[at] {
+      is_walked[at] = true
+      stretches.push(border[at])
+      at = leftmost(border[at].heading, leaving[border[at].to], border)
+    }
+
+    if not stretches.is_empty() { found.push(Loop { stretches }) }
+  }
+
+  found
+}
+
+// From the furthest right to the furthest left. A walk turns back around the tip of a slit.
+type Bend = back | right | straight | left
+
+fn bend(before: Point, after: Point) -> Bend {
+  match before.turned(1).dot(after).sign() {
+    1 => :left
+    -1 => :right
+    else => if before.dot(after).sign() > 0 { :straight } else { :back }
+  }
+}
+
+fn leftmost(heading: Point, choices: [Size], border: [Stretch]) -> Size {
+  var best = choices[0]
+  for choice in choices[1..] {
+    (held, offered) = (border[best].heading, border[choice].heading)
+    gain = Int(bend(heading, offered)) - Int(bend(heading, held))
+    if gain > 0 or (gain == 0 and bend(held, offered) is :left) { best = choice }
+  }
+
+  best
+}
+
+// A loop around a bit only ever bends left at its first place, since there's no board before that.
+pub fn Loop.is_hole(self) -> Bool {
+  var first = @stretches[0].to
+  for stretch in @stretches {
+    if stretch.to.is_before(first) { first = stretch.to }
+  }
+
+  for i, stretch in @stretches {
+    next = @stretches[(i + 1) % @stretches.size]
+    if stretch.to == first and bend(stretch.heading, next.heading) is not :left { return true }
+  }
+
+  false
+}
+
+// Returns the position of a feature that borders a break, given the loops of several bits. A
+// feature is on at most one of each bit's loops, so if it's on two loops, it's between two bits.
+pub fn find_breaker(loops: [Loop], piece: Region, features: [Region]) -> Size {
+  sides = loops_beside(loops, features.size)
+  if sides.find_where(beside => beside.size > 1) is some(between) { return between }
+
+  // The break is several features wide, so cross it from one side, by those that border nothing.
+  for start, own in sides {
+    if own.is_empty() { continue }
+
+    var reached = Set<Size>(), waiting: List<Size> = [start]
+    while waiting.pop() is some(here) {
+      for next, beside in sides {
+        if not meet_within(piece, features[here], features[next]) { continue }
+        if beside.is_empty() {
+          if reached.add(next) { waiting.push(next) }
+        } else if beside != own {
+          return start
+        }
+      }
+    }
+  }
+
+  panic("a straight line from one bit to another crosses a break")
+}
+
+// Returns the loops that each feature borders. A slit with one loop on both sides parts nothing.
+fn loops_beside(loops: [Loop], feature_count: Size) -> List<List<Size>> {
+  var sides = List.filled(feature_count, List<Size>())
+  for i, each_loop in loops {
+    walked = Set.of(each_loop.stretches.map(stretch => (stretch.from, stretch.to)))
+    for stretch in each_loop.stretches {
+      if walked.has((stretch.to, stretch.from)) { continue }
+      for feature in stretch.features { _ = sides[feature].push_unique(i) }
+    }
+  }
+
+  sides
+}
+
+fn meet_within(piece: Region, a: Region, b: Region) -> Bool {
+  a.outline.is_near(b.outline) and (has_edge_in_both(a, b, piece) or has_edge_in_both(b, a, piece))
+}
+
+fn has_edge_in_both(feature: Region, first: Region, second: Region) -> Bool {
+  feature.outline.edges().any(edge => {
+    (some(a), some(b)) = (first.contact(edge), second.contact(edge)) else return false
+    a.interval.meets(b.interval)
+  })
+}
