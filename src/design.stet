@@ -10,9 +10,13 @@ import ./syntax { Declaration, Formula, PieceKind, Side, TrimStyle, ValueKind }
 import ./tokens { Name }
 
 // All lengths are in millimeters.
-pub data Design { pieces: List<Piece> = [], creases: List<Crease> = [] }
+pub data Design {
+  pieces: List<Piece> = [],
+  creases: List<Crease> = [],
+  features: List<Feature> = [],
+}
 
-// `uses` points to the uses of parts that a piece or a crease came from, innermost first.
+// `uses` points to the uses of parts that a declaration came from, innermost first.
 pub type Piece {
   pub readonly at: Size,
   pub readonly uses: List<Remark>,
@@ -46,6 +50,17 @@ pub type Edge {
   pub readonly inset: (Fraction, Fraction),
 }
   claim @inset.0.top() >= 0 and @inset.1.top() >= 0
+
+// A cutout or a slit. `piece` is a position in the design's pieces.
+pub data Feature { at: Size, uses: List<Remark>, piece: Size, form: Form }
+
+// `low` and `high` are a cutout's bottom left and top right corners, before they're rounded.
+pub type Form =
+  | cutout(low: Position, high: Position, radius: Fraction)
+  | slit(from: Position, to: Position)
+
+// It's measured right and up from the piece's bottom left corner, before the piece is turned.
+pub data Position { x: Fraction, y: Fraction }
 
 // Returns the length on the flat sheet.
 pub fn Dimension.total(self) -> Fraction {
@@ -128,6 +143,7 @@ fn Builder.add_all(edit self, declarations: [Declaration], edit scope: Scope) fa
       :value(value) => scope.declare_value(value)
       :piece(piece) => @add_piece(piece, edit scope)
       :crease(crease) => @design.creases.push(scope.crease(crease))
+      :feature(feature) => @design.features.push(scope.feature(feature))
       :part(part) => @declare_part(part, scope)
       :use(use) => @add_use(use, edit scope) catch TooDeep(_) {
         fail Fault { at: use.at, message: "parts are nested too deeply here" }
@@ -182,6 +198,7 @@ fn Builder.add_use(edit self, use: syntax.Use, edit scope: Scope) {
   }
 
   (first_piece, first_crease) = (@design.pieces.size, @design.creases.size)
+  first_feature = @design.features.size
 
   @add_all(part.declaration.body, edit inner) catch fault {
     fail Fault { ..fault, notes: fault.notes + [note] }
@@ -189,6 +206,7 @@ fn Builder.add_use(edit self, use: syntax.Use, edit scope: Scope) {
 
   for edit piece in @design.pieces[first_piece..] { piece.uses.push(note) }
   for edit crease in @design.creases[first_crease..] { crease.uses.push(note) }
+  for edit feature in @design.features[first_feature..] { feature.uses.push(note) }
   for name, member in inner.members { scope.members["{use.name.text}.{name}"] = member }
 }
 
@@ -280,6 +298,16 @@ fn Scope.length(self, formula: Formula, subject: Str) -> Fraction {
   length
 }
 
+// Evaluates something that has to be more than zero.
+fn Scope.size(self, formula: Formula, subject: Str) -> Fraction {
+  size = @number(formula)
+  if size.sign() <= 0 {
+    fail Fault { at: formula.at, message: "{subject} is {size} mm, but has to be more than zero" }
+  }
+
+  size
+}
+
 fn Scope.piece(self, piece: syntax.Piece) -> Piece {
   name = @prefix + piece.name.text
   width = @dimension(piece.width, "the width of '{name}'")
@@ -364,12 +392,7 @@ fn Scope.corner(self, trims: [(TrimStyle, Formula)], height: Fraction) -> Trim? 
 }
 
 fn Scope.dimension(self, dimension: syntax.Dimension, subject: Str) -> Dimension {
-  nominal = @number(dimension.nominal)
-  if nominal.sign() <= 0 {
-    message = "{subject} is {nominal} mm, but has to be more than zero"
-    fail Fault { at: dimension.nominal.at, message }
-  }
-
+  nominal = @size(dimension.nominal, subject)
   Dimension { nominal, allowances: dimension.allowances.map(name => @allowance(name)) }
 }
 
@@ -395,4 +418,42 @@ fn Scope.edge(self, edge: syntax.Edge) -> Edge {
   }
 
   Edge { piece, side: edge.side, inset }
+}
+
+fn Scope.feature(self, feature: syntax.Feature) -> Feature {
+  piece = @find_piece(feature.piece).position
+  form: Form = match feature.form {
+    :cutout(cutout) => @cutout(cutout)
+    :slit(from, to) => :slit(@position(from), @position(to))
+  }
+
+  if form is :slit(from, to) and from == to {
+    fail Fault { at: feature.at, message: "this slit has no length" }
+  }
+
+  Feature { at: feature.at, uses: [], piece, form }
+}
+
+fn Scope.cutout(self, cutout: syntax.Cutout) -> Form {
+  center = @position(cutout.center)
+  across = @size(cutout.width, "the width of this cutout").half()
+  up = @size(cutout.height, "the height of this cutout").half()
+
+  var radius = Fraction.whole(0)
+  if cutout.round is some(formula) {
+    radius = @length(formula, "'round'")
+    if across.lesser(up).is_less_than(radius) {
+      (needed, room) = fraction.contrast(radius, across.lesser(up))
+      side = if up.is_less_than(across) { "height" } else { "width" }
+      message = "'round' is {needed} mm, but half of this cutout's {side} is only {room} mm"
+      fail Fault { at: formula.at, message }
+    }
+  }
+
+  low = Position { x: center.x.sub(across), y: center.y.sub(up) }
+  :cutout(low, Position { x: center.x.add(across), y: center.y.add(up) }, radius)
+}
+
+fn Scope.position(self, position: syntax.Position) -> Position {
+  Position { x: @number(position.x), y: @number(position.y) }
 }

@@ -211,7 +211,8 @@ test "a part is used as it's declared" {
   expect outcome(`part p() {} use x = p() crease x.top to x.left`)
     == "1:32 'x' is a use of a part, so name one of its panels or flaps too"
   expect outcome(`part p() { param a = 1 }`)
-    == "1:12 expected let, allowance, panel, flap, crease, use or '}', but found the keyword 'param'"
+    == "1:12 expected let, allowance, panel, flap, crease, cutout, slit, use or '}', but found the "
+      + "keyword 'param'"
 }
 
 test "parts that are nested too deeply are refused" {
@@ -221,4 +222,48 @@ test "parts that are nested too deeply are refused" {
   expect outcome(source + "use u = {each("p1000", "p1100")}()")
     .lines()[0]
     .ends_with("parts are nested too deeply here")
+}
+
+// Describes the features that follow two panels, or else gives the fault.
+fn features(declarations: Str) -> Text {
+  source = `panel a { width: 9, height: 8 } panel b { width: 7, height: 6 }` + "\n{declarations}"
+  design = evaluate(syntax.parse(source)) catch fault { return testing.summary(fault, source) }
+  design.features
+    .map(feature => match feature.form {
+      :cutout(low, high, radius) => "{feature.piece} {low.x},{low.y} {high.x},{high.y} r{radius}"
+      :slit(from, to) => "{feature.piece} {from.x},{from.y}-{to.x},{to.y}"
+    })
+    .join("; ")
+}
+
+test "a cutout surrounds its center, and a slit joins two points" {
+  expect features(`cutout in b { center: [b.width, -1], width: 3, height: 4 }`)
+    == "1 5.5,-3 8.5,1 r0"
+  expect features(`cutout in a { round: 1.5 height: 4 width: 3 center: [0, 0] }`)
+    == "0 -1.5,-2 1.5,2 r1.5"
+  expect features(`slit in b { to: [1, 2] from: [-3, a.height] }`) == "1 -3,8-1,2"
+}
+
+test "a feature names its piece as a crease does" {
+  ends = `{ from: [0, 0], to: [1, 1] }`
+  part = "part p() \{ flap f \{ width: 1, height: 1 } slit in f {ends} } use x = p()"
+  expect features("{part} slit in x.f {ends}") == "2 0,0-1,1; 2 0,0-1,1"
+  expect features("slit in c {ends}") == "2:9 no panel or flap named 'c' is declared before this"
+  expect features("{part}\nslit in x {ends}").starts_with("3:9 'x' is a use of a part")
+  expect features("part p() \{ slit in a {ends} } use x = p()").starts_with("2:20 no panel or flap")
+}
+
+test "a feature that has no size, or too round a corner, is refused" {
+  cutout = "cutout in a \{ center: [1, 1],\n"
+  expect features(cutout + "width: 0, height: 1 }")
+    == "3:8 the width of this cutout is 0 mm, but has to be more than zero"
+  expect features(cutout + "width: 1, height: -1 }")
+    == "3:19 the height of this cutout is -1 mm, but has to be more than zero"
+  expect features(cutout + "width: 2, height: 3, round: -1 }")
+    == "3:29 'round' is -1 mm, but can't be negative"
+  expect features(cutout + "width: 2, height: 3, round: 1.0000001 }")
+    == "3:29 'round' is 1.0000001 mm, but half of this cutout's width is only 1 mm"
+  expect features(cutout + "width: 4, height: 3, round: 2 }")
+    == "3:29 'round' is 2 mm, but half of this cutout's height is only 1.5 mm"
+  expect features(`slit in a { from: [1 / 2, 3], to: [0.5, 3] }`) == "2:1 this slit has no length"
 }

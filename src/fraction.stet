@@ -83,6 +83,8 @@ pub fn Fraction.mul(self, other: Fraction) -> Fraction {
   Fraction.ratio(@numerator.mul(other.numerator), @denominator.mul(other.denominator))
 }
 
+pub fn Fraction.half(self) -> Fraction { Fraction.ratio(@numerator, @denominator.mul_int(2)) }
+
 // Returns none if `other` is zero.
 pub fn Fraction.div(self, other: Fraction) -> Fraction? {
   claim (result is none) == (other.top() == 0)

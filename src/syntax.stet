@@ -3,7 +3,13 @@ import ./expression { Expression }
 import ./fault { Fault }
 import ./tokens { Name, Tokens }
 
-pub type Declaration = value(Value) | piece(Piece) | crease(Crease) | part(Part) | use(Use)
+pub type Declaration =
+  | value(Value)
+  | piece(Piece)
+  | crease(Crease)
+  | feature(Feature)
+  | part(Part)
+  | use(Use)
 
 pub type ValueKind = parameter | constant | allowance
 pub data Value { kind: ValueKind, name: Name, formula: Formula }
@@ -34,6 +40,13 @@ pub type Side = bottom | right | top | left
 // `inset` is how much of the side, at each end, is left out of the crease.
 pub data Edge { piece: Name, side: Side, inset: (Formula, Formula)? }
 
+// A feature is something that's cut in a piece. `piece` is a path, as an edge's is.
+pub data Feature { at: Size, piece: Name, form: Form }
+
+pub type Form = cutout(Cutout) | slit(from: Position, to: Position)
+pub data Cutout { center: Position, width: Formula, height: Formula, round: Formula? }
+pub data Position { x: Formula, y: Formula }
+
 pub data Part { name: Name, parameters: List<Name>, body: List<Declaration> }
 pub data Use { at: Size, name: Name, part: Name, arguments: List<Formula> }
 
@@ -48,7 +61,10 @@ pub fn parse(source: Str) -> List<Declaration> {
 fn parse_top_level(edit tokens: Tokens) -> Declaration {
   if tokens.eat_keyword("param") { return :value(parse_value(edit tokens, :parameter)) }
   if tokens.eat_keyword("part") { return :part(parse_part(edit tokens)) }
-  parse_declaration(edit tokens, "param, let, allowance, panel, flap, crease, part or use")
+  parse_declaration(
+    edit tokens,
+    "param, let, allowance, panel, flap, crease, cutout, slit, part or use",
+  )
 }
 
 // Reads one of the declarations that may also be inside a part.
@@ -59,6 +75,8 @@ fn parse_declaration(edit tokens: Tokens, wanted: Str) -> Declaration {
   if tokens.eat_keyword("panel") { return :piece(parse_piece(edit tokens, at, :panel)) }
   if tokens.eat_keyword("flap") { return :piece(parse_piece(edit tokens, at, :flap)) }
   if tokens.eat_keyword("crease") { return :crease(parse_crease(edit tokens, at)) }
+  if tokens.eat_keyword("cutout") { return :feature(parse_cutout(edit tokens, at)) }
+  if tokens.eat_keyword("slit") { return :feature(parse_slit(edit tokens, at)) }
   if tokens.eat_keyword("use") { return :use(parse_use(edit tokens, at)) }
 
   fail tokens.unexpected(wanted)
@@ -71,7 +89,8 @@ fn parse_part(edit tokens: Tokens) -> Part {
 
   var body = List<Declaration>()
   while not tokens.eat("}") {
-    body.push(parse_declaration(edit tokens, "let, allowance, panel, flap, crease, use or '}'"))
+    wanted = "let, allowance, panel, flap, crease, cutout, slit, use or '}'"
+    body.push(parse_declaration(edit tokens, wanted))
   }
 
   Part { name, parameters, body }
@@ -102,38 +121,44 @@ fn parse_value(edit tokens: Tokens, kind: ValueKind) -> Value {
   Value { kind, name, formula: parse_formula(edit tokens) }
 }
 
-type Property = width | height | taper | chamfer | round
-
-fn parse_piece(edit tokens: Tokens, at: Size, kind: PieceKind) -> Piece {
-  name = tokens.name("a name for the {kind.name}")
+// Reads `{ a: …, b: … }`. `parse_property` is given each label's position in `known`, and reads
+// what follows the colon.
+fn parse_properties(
+  edit tokens: Tokens,
+  known: [Str],
+  parse_property: fn(edit Tokens, Size) fails Fault,
+) {
   tokens.demand("\{")
-
-  var width: Dimension? = none, height: Dimension? = none
-  var trims = List<Trim>(), given = List<Property>()
+  var given = List<Size>()
   while not tokens.eat("}") {
-    label = tokens.name("a property or '}'")
-    property = Property.from_name(label.text) else {
-      known = Property.all.map(each_one => each_one.name).join(", ")
-      fail Fault { at: label.at, message: "'{label.text}' isn't a property; there are {known}" }
-    }
-
-    if given.has(property) {
-      fail Fault { at: label.at, message: "{label.text} is given twice" }
-    }
-
+    at = tokens.offset()
+    is_to = known.has("to") and tokens.eat_keyword("to")  // It's a keyword, and so not a name.
+    label = if is_to { "to" } else { tokens.name("a property or '}'").text }
+    property = known.find(label)
+      else fail Fault { at, message: "'{label}' isn't a property; there are {known.join(", ")}" }
+    if given.has(property) { fail Fault { at, message: "{label} is given twice" } }
     given.push(property)
 
     tokens.demand(":")
-    match property {
-      :width => width = parse_dimension(edit tokens)
-      :height => height = parse_dimension(edit tokens)
-      :taper => trims.push(Trim { style: :taper, sizes: parse_pair(edit tokens) })
-      :chamfer => trims.push(Trim { style: :chamfer, sizes: parse_pair(edit tokens) })
-      :round => trims.push(Trim { style: :round, sizes: parse_pair(edit tokens) })
-    }
-
+    parse_property(edit tokens, property)
     _ = tokens.eat(",")
   }
+}
+
+type PieceProperty = width | height | taper | chamfer | round
+
+fn parse_piece(edit tokens: Tokens, at: Size, kind: PieceKind) -> Piece {
+  name = tokens.name("a name for the {kind.name}")
+  var width: Dimension? = none, height: Dimension? = none, trims = List<Trim>()
+  parse_properties(edit tokens, PieceProperty.all.map(each_one => each_one.name), (inner, i) => {
+    match PieceProperty.all[i] {
+      :width => width = parse_dimension(edit inner)
+      :height => height = parse_dimension(edit inner)
+      :taper => trims.push(Trim { style: :taper, sizes: parse_pair(edit inner) })
+      :chamfer => trims.push(Trim { style: :chamfer, sizes: parse_pair(edit inner) })
+      :round => trims.push(Trim { style: :round, sizes: parse_pair(edit inner) })
+    }
+  })
 
   (some(across), some(up)) = (width, height)
     else fail Fault { at, message: "{kind.name} '{name.text}' needs a width and a height" }
@@ -157,6 +182,53 @@ fn parse_crease(edit tokens: Tokens, at: Size) -> Crease {
   Crease { at, first, second: parse_edge(edit tokens) }
 }
 
+type CutoutProperty = center | width | height | round
+
+fn parse_cutout(edit tokens: Tokens, at: Size) -> Feature {
+  piece = parse_owner(edit tokens)
+  var center: Position? = none, width: Formula? = none, height: Formula? = none
+  var round: Formula? = none
+  parse_properties(edit tokens, CutoutProperty.all.map(each_one => each_one.name), (inner, i) => {
+    match CutoutProperty.all[i] {
+      :center => center = parse_position(edit inner)
+      :width => width = parse_formula(edit inner)
+      :height => height = parse_formula(edit inner)
+      :round => round = parse_formula(edit inner)
+    }
+  })
+
+  (some(middle), some(across), some(up)) = (center, width, height)
+    else fail Fault { at, message: "this cutout needs a center, a width and a height" }
+  Feature { at, piece, form: :cutout(Cutout { center: middle, width: across, height: up, round }) }
+}
+
+fn parse_slit(edit tokens: Tokens, at: Size) -> Feature {
+  piece = parse_owner(edit tokens)
+  var ends = List.filled<Position?>(2, none)
+  parse_properties(edit tokens, ["from", "to"], (inner, i) => {
+    ends[i] = parse_position(edit inner)
+  })
+
+  [some(from), some(to)] = ends else fail Fault { at, message: "this slit needs 'from' and 'to'" }
+  Feature { at, piece, form: :slit(from, to) }
+}
+
+// Reads `in PIECE`.
+fn parse_owner(edit tokens: Tokens) -> Name {
+  if not tokens.eat_keyword("in") { fail tokens.unexpected("'in'") }
+  first = tokens.name("a piece's name")
+  if not tokens.eat(".") { return first }
+
+  (path, last) = tokens.rest_of_path(first, "a piece's name")
+  Name { text: "{path.text}.{last.text}", at: path.at }
+}
+
+fn parse_position(edit tokens: Tokens) -> Position {
+  tokens.demand("[")
+  (x, y) = parse_rest_of_pair(edit tokens)
+  Position { x, y }
+}
+
 fn parse_edge(edit tokens: Tokens) -> Edge {
   first = tokens.name("an edge, such as front.top")
   tokens.demand(".")
@@ -177,6 +249,10 @@ fn parse_pair(edit tokens: Tokens) -> (Formula, Formula) {
     return (both, both)
   }
 
+  parse_rest_of_pair(edit tokens)
+}
+
+fn parse_rest_of_pair(edit tokens: Tokens) -> (Formula, Formula) {
   first = parse_formula(edit tokens)
   tokens.demand(",")
   second = parse_formula(edit tokens)

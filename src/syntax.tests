@@ -45,3 +45,17 @@ test "bad syntax is refused at the place that's wrong" {
   expect refusal("crease a.up to b.top")
     == "9: 'up' isn't a side; there are top, bottom, left and right"
 }
+
+test "a bad cutout or slit is refused at the place that's wrong" {
+  expect refusal("cutout a") == "7: expected 'in', but found 'a'"
+  expect refusal("slit in a.") == "10: expected a piece's name, but found the end of the file"
+  expect refusal(`cutout in a { center: 1 }`) == "22: expected '[', but found '1'"
+  expect refusal(`cutout in a { width: 1, height: 1 }`)
+    == "0: this cutout needs a center, a width and a height"
+  expect refusal(`cutout in a { taper: 1 }`)
+    == "14: 'taper' isn't a property; there are center, width, height, round"
+  expect refusal(`slit in a { to: [1, 1] }`) == "0: this slit needs 'from' and 'to'"
+  expect refusal(`slit in a { to: [1, 1] to: [2, 2] }`) == "23: to is given twice"
+}
+
+expect refusal(`let slit = cutout slit in in { from: [in, from] to: [center, slit] }`) == "accepted"
