@@ -4,7 +4,7 @@ part proofs/grid
 
 import big { Integer }
 import ./arc
-import ./design { Design, Dimension, Edge, Trim, trim_fits }
+import ./design { Design, Dimension, Edge, Form, Position, Trim, radius_fits, trim_fits }
 import ./fraction { Fraction }
 
 pub type Grid { steps_per_mm: Integer = Integer.from_int(1) }
@@ -43,6 +43,14 @@ pub fn Grid.fitting(design: Design) -> Grid {
     grid.fit_edge(crease.second)
   }
 
+  for i, feature in design.features {
+    invariant every piece in design.pieces { piece.fits(grid) }
+    invariant every done in design.creases { done.first.fits(grid) and done.second.fits(grid) }
+    invariant every done in design.features[..i] { done.form.fits(grid) }
+
+    grid.fit_form(feature.form)
+  }
+
   grid
 }
 
@@ -66,13 +74,15 @@ fn Grid.fit_corner(edit self, corner: Trim?) {
   claim trim_fits(corner, self) and @keeps(old self)
 
   trim = corner else return
-  if trim.style is :round {
-    finest = arc.finest_length(trim.size)
-    @refine(finest)
-    proof @multiple_fits(finest, trim.size, arc.parts_per_radius)
-  } else {
-    @refine(trim.size)
-  }
+  if trim.style is :round { @fit_radius(trim.size) } else { @refine(trim.size) }
+}
+
+fn Grid.fit_radius(edit self, radius: Fraction) {
+  claim radius_fits(radius, self) and @keeps(old self)
+
+  finest = arc.finest_length(radius)
+  @refine(finest)
+  proof @multiple_fits(finest, radius, arc.parts_per_radius)
 }
 
 fn Grid.fit_edge(edit self, edge: Edge) {
@@ -80,6 +90,29 @@ fn Grid.fit_edge(edit self, edge: Edge) {
 
   @refine(edge.inset.0)
   @refine(edge.inset.1)
+}
+
+fn Grid.fit_form(edit self, form: Form) {
+  claim form.fits(self) and @keeps(old self)
+
+  match form {
+    :cutout(low, high, radius) => {
+      @fit_position(low)
+      @fit_position(high)
+      @fit_radius(radius)
+    }
+    :slit(from, to) => {
+      @fit_position(from)
+      @fit_position(to)
+    }
+  }
+}
+
+fn Grid.fit_position(edit self, position: Position) {
+  claim position.fits(self) and @keeps(old self)
+
+  @refine(position.x)
+  @refine(position.y)
 }
 
 fn Grid.refine(edit self, length: Fraction) {

@@ -10,8 +10,9 @@ import ./shape { Shape }
 import ./step as steps { Step }
 import ./syntax { Side }
 
-// There's an outline for each of the design's pieces, and a fold for each of its creases.
-pub data Layout { outlines: List<List<Point>>, folds: List<Fold> }
+// There's an outline for each of the design's pieces, a fold for each of its creases, and the
+// corners of each of its features.
+pub data Layout { outlines: List<List<Point>>, folds: List<Fold>, features: List<List<Point>> }
 
 // A piece is turned about its own origin, and then shifted.
 data Placement { turn: Turn, shift: Point }
@@ -144,7 +145,11 @@ pub fn unfold(design: Design, grid: Grid) -> Layout {
     outlines.push(placements[i].outline(piece, grid))
   }
 
-  layout = Layout { outlines, folds }
+  features = design.features.map(feature => {
+    shape.feature_corners(feature.form, grid).map(corner => placements[feature.piece].point(corner))
+  })
+
+  layout = Layout { outlines, folds, features }
   prove layout.follows(design, placements, grid)
   layout
 }

@@ -99,3 +99,32 @@ test "a loose piece points to the first panel, and to the uses of both" {
     4:1 'w' is this use of part 'wall'
     """
 }
+
+// Returns the corners of a feature in a flap of 4 by 2, which is creased to one side of a wall.
+fn feature_corners(side: Str, feature: Str) -> List<Text> {
+  source = panel("wall", 4, 4) + panel("tab", 4, 2) + "crease wall.{side} to tab.bottom {feature}"
+  design = designs.evaluate(syntax.parse(source))
+  grid = Grid.fitting(design)
+  unfold(design, grid).features[0].map(corner => "{grid.mm(corner.x)},{grid.mm(corner.y)}")
+}
+
+test "a feature turns with its piece" {
+  (side, ends) = each(
+    ("top", "1,4.5 -1,7"),
+    ("left", "-0.5,1 -3,-1"),
+    ("bottom", "3,-0.5 5,-3"),
+    ("right", "4.5,3 7,5"),
+  )
+  expect feature_corners(side, `slit in tab { from: [1, 0.5], to: [-1, 3] }`).join(" ") == ends
+}
+
+test "a cutout's corners are rounded as a piece's are" {
+  cutout = `cutout in wall { center: [2, 1], width: 3, height: 2, round: R }`
+  expect feature_corners("top", cutout.replace("R", "0")) == ["3.5,2", "0.5,2", "0.5,0", "3.5,0"]
+
+  rounded = feature_corners("top", cutout.replace("R", "0.5"))
+  expect rounded.size == 68
+  expect rounded[15..19] == ["3.049,1.9976", "3,2", "1,2", "0.951,1.9976"]
+  expect feature_corners("top", cutout.replace("R", "1")).size == 66
+  expect feature_corners("top", cutout.replace("R", "1").replace("3", "2")).size == 64
+}

@@ -4,7 +4,8 @@ part of design
 
 pub spec fn Design.fits(self, grid: Grid) -> Bool {
   (every piece in @pieces { piece.fits(grid) })
-    and every crease in @creases { crease.first.fits(grid) and crease.second.fits(grid) }
+    and (every crease in @creases { crease.first.fits(grid) and crease.second.fits(grid) })
+    and every feature in @features { feature.form.fits(grid) }
 }
 
 pub spec fn Piece.fits(self, grid: Grid) -> Bool {
@@ -24,6 +25,19 @@ pub spec fn trim_fits(corner: Trim?, grid: Grid) -> Bool {
 }
 
 pub spec fn Edge.fits(self, grid: Grid) -> Bool { grid.fits(@inset.0) and grid.fits(@inset.1) }
+
+pub spec fn Form.fits(self, grid: Grid) -> Bool {
+  match self {
+    :cutout(low, high, radius) => low.fits(grid) and high.fits(grid) and radius_fits(radius, grid)
+    :slit(from, to) => from.fits(grid) and to.fits(grid)
+  }
+}
+
+pub spec fn Position.fits(self, grid: Grid) -> Bool { grid.fits(@x) and grid.fits(@y) }
+
+pub spec fn radius_fits(radius: Fraction, grid: Grid) -> Bool {
+  grid.fits(radius) and arc.is_on_grid(grid.count(radius))
+}
 
 // The declared size, with its allowances.
 pub spec fn Dimension.steps(self, grid: Grid) -> Int {

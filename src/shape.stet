@@ -3,7 +3,7 @@ part proofs/shape
 
 import big { Integer }
 import ./arc
-import ./design { Piece, Trim, shoulder, trim_fits, trim_steps }
+import ./design { Form, Piece, Position, Trim, shoulder, trim_fits, trim_steps }
 import ./geometry { Point, Segment, Span, Spot }
 import ./grid { Grid }
 import ./syntax { Side }
@@ -54,6 +54,37 @@ pub fn Shape.corners(self) -> List<Point> {
 
   path = [Point.of(0, 0), @bottom_right()] + @top_right + @top_left.reversed()
   prove @ends(:bottom).span().length() == 0 or are_neighbors(path, path[0], path[1])
+  without_repeats(path)
+}
+
+// Returns a cutout's corners, counterclockwise, or a slit's two ends.
+pub fn feature_corners(form: Form, grid: Grid) -> List<Point> {
+  proved require form.fits(grid)
+
+  match form {
+    :cutout(low, high, radius) => {
+      rounded_box(point_at(low, grid), point_at(high, grid), grid.steps(radius))
+    }
+    :slit(from, to) => [point_at(from, grid), point_at(to, grid)]
+  }
+}
+
+fn point_at(position: Position, grid: Grid) -> Point {
+  proved require position.fits(grid)
+
+  Point { x: grid.steps(position.x), y: grid.steps(position.y) }
+}
+
+fn rounded_box(low: Point, high: Point, radius: Integer) -> List<Point> {
+  proved require arc.is_on_grid(radius.value())
+
+  diagonal = Point { x: radius, y: radius }
+  (near, far) = (low.add(diagonal), high.sub(diagonal))
+  centers = [far, Point { x: near.x, y: far.y }, near, Point { x: far.x, y: near.y }]
+  quarter = arc.quarter(radius)
+
+  var path = List<Point>()
+  for turn, center in centers { path += quarter.map(point => point.turned(turn).add(center)) }
   without_repeats(path)
 }
 

@@ -7,8 +7,12 @@ import ./layout { Layout }
 import ./outline { Outline, lie_apart }
 import ./step as steps { Step }
 
-// The outlines are in the same order as the design's pieces.
-pub type Sheet { pub readonly outlines: List<Outline>, pub readonly folds: List<Fold> }
+// Each list is in the design's order. The outlines are of whole pieces, before anything is cut out.
+pub type Sheet {
+  pub readonly outlines: List<Outline>,
+  pub readonly folds: List<Fold>,
+  pub readonly features: List<Outline>,
+}
   claim none_overlap(@outlines)
   claim every step: Step { step.times_on(@folds) <= 1 }
 
@@ -23,7 +27,11 @@ spec fn are_apart(a: Outline, b: Outline) -> Bool {
 }
 
 spec fn Sheet.layout(self) -> Layout {
-  Layout { outlines: @outlines.map(outline => outline.corners), folds: @folds }
+  Layout {
+    outlines: @outlines.map(outline => outline.corners),
+    folds: @folds,
+    features: @features.map(outline => outline.corners),
+  }
 }
 
 pub fn Sheet.new(design: Design, grid: Grid) -> Sheet {
@@ -52,7 +60,8 @@ pub fn Sheet.new(design: Design, grid: Grid) -> Sheet {
   }
 
   refuse_repeated_creases(design, unfolded.folds)
-  Sheet { outlines, folds: unfolded.folds }
+  features = unfolded.features.map(corners => Outline(corners))
+  Sheet { outlines, folds: unfolded.folds, features }
 }
 
 // A line that's scored twice may crack.
