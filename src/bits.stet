@@ -89,6 +89,13 @@ pub fn find_breaker(loops: [Loop], piece: Region, features: [Region]) -> Size {
   panic("a straight line from one bit to another crosses a break")
 }
 
+// Returns the position of the feature that takes the most corners off a piece that's all cut away.
+pub fn find_remover(piece: Region, features: [Region]) -> Size {
+  features.find_max_by(feature => {
+    if feature.is_slit() { 0 } else { piece.outline.corners.count(corner => feature.has(corner)) }
+  }) else panic("a piece with no features is whole")
+}
+
 // Returns the loops that each feature borders. A slit with one loop on both sides parts nothing.
 fn loops_beside(loops: [Loop], feature_count: Size) -> List<List<Size>> {
   var sides = List.filled(feature_count, List<Size>())

@@ -1,4 +1,5 @@
 // Finds the border of the board that's left of one piece, once its features are cut out of it.
+import big { Integer }
 import ./fraction { Fraction }
 import ./geometry { Point, Segment }
 import ./outline { Outline }
@@ -14,6 +15,14 @@ pub data Stretch { from: Place, to: Place, heading: Point, features: List<Size> 
 // Orders places as `Point.is_before` does.
 pub fn Place.is_before(self, other: Place) -> Bool {
   @x.is_less_than(other.x) or (@x == other.x and @y.is_less_than(other.y))
+}
+
+// The scale has to be a multiple of both denominators.
+pub fn Place.scaled(self, scale: Integer) -> Point {
+  Point {
+    x: fraction.divide_exactly(@x.numerator.mul(scale), @x.denominator),
+    y: fraction.divide_exactly(@y.numerator.mul(scale), @y.denominator),
+  }
 }
 
 // Stretches meet only at their ends. A slit through board gives two, which run opposite ways.

@@ -106,6 +106,16 @@ pub fn Crease.fault(self, message: Str, notes: [Remark]) -> Fault {
   Fault { at: @at, message, notes: notes + @uses }
 }
 
+pub fn Feature.noun(self) -> Str {
+  if @form is :slit(_, _) { "slit" } else { "cutout" }
+}
+
+// Returns a fault at the feature, which `predicate` is said of. The notes point to whatever else is
+// involved.
+pub fn Feature.fault(self, predicate: Str, notes: [Remark]) -> Fault {
+  Fault { at: @at, message: "this {@noun()} {predicate}", notes: @uses + notes }
+}
+
 pub fn Design.edge_name(self, edge: Edge) -> Text { "{@pieces[edge.piece].name}.{edge.side.name}" }
 
 type Value { at: Size, kind: ValueKind, number: Fraction }

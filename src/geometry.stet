@@ -46,6 +46,8 @@ pub fn Point.add(self, other: Point) -> Point { Point { x: @x.add(other.x), y: @
 
 pub fn Point.sub(self, other: Point) -> Point { Point { x: @x.sub(other.x), y: @y.sub(other.y) } }
 
+pub fn Point.scaled(self, scale: Integer) -> Point { Point { x: @x.mul(scale), y: @y.mul(scale) } }
+
 pub fn Point.dot(self, other: Point) -> Integer { @x.mul(other.x).add(@y.mul(other.y)) }
 
 // Returns the bottom left corner of the box around both points.
@@ -83,6 +85,10 @@ pub fn Point.turned(self, turn: Turn) -> Point {
 }
 
 pub fn Segment.reversed(self) -> Segment { Segment { from: @to, to: @from } }
+
+pub fn Segment.scaled(self, scale: Integer) -> Segment {
+  Segment { from: @from.scaled(scale), to: @to.scaled(scale) }
+}
 
 pub fn Segment.heading(self) -> Point { @to.sub(@from) }
 

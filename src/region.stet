@@ -35,6 +35,8 @@ pub fn Region.new(take outline: Outline) -> Region {
   Region { outline, bounds }
 }
 
+pub fn Region.is_slit(self) -> Bool { @outline.corners.size == 2 }
+
 pub fn Region.has(self, point: Point) -> Bool {
   @bounds.all(bound => bound.depth(point).sign() >= 0)
 }
