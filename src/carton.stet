@@ -1,4 +1,5 @@
 // The whole way from a carton's description to its drawing.
+import ./blank { Blank }
 import ./design
 import ./drawing { Drawing }
 import ./grid { Grid }
@@ -14,5 +15,5 @@ pub fn draw(source: Str, settings: [Text] = []) -> Text {
 
   carton = design.evaluate(declarations)
   grid = Grid.fitting(carton)
-  svg.write(Drawing(Sheet(carton, grid)), grid)
+  svg.write(Drawing(Blank(carton, Sheet(carton, grid))), grid)
 }

@@ -1,37 +1,47 @@
-// Decides where the knife goes: along every edge of every piece, except where there's a crease.
-import ./geometry { Fold, Segment }
-import ./outline { Outline }
-import ./sheet { Sheet }
+// Decides where the knife goes: along the border of all the board, except where there's a crease.
+import big { Integer }
+import ./blank { Blank }
+import ./geometry { Fold, Point, Segment }
 import ./step as steps { Step }
 import ./track as straight { Track }
 
-pub type Drawing { pub readonly cuts: List<Segment>, pub readonly creases: List<Fold> }
+// `scale` and `inner_points` are the blank's.
+pub type Drawing {
+  pub readonly cuts: List<Segment>,
+  pub readonly creases: List<Fold>,
+  pub readonly scale: Integer,
+  pub readonly inner_points: Set<Point>,
+}
   // No part of a crease is ever cut.
   claim every step: Step { not (step.is_on_any(@cuts) and step.is_on_any(@creases)) }
   // Nothing is cut twice, or scored twice.
   claim every step: Step { step.times_on(@cuts) <= 1 and step.times_on(@creases) <= 1 }
 
-pub fn Drawing.new(sheet: Sheet) -> Drawing {
-  claim result.creases == sheet.folds
+pub fn Drawing.new(blank: Blank) -> Drawing {
+  claim result.creases == blank.folds and result.scale == blank.scale
 
-  // Every edge that isn't a crease is cut, and nothing else is.
+  // Every border that isn't a crease is cut, and nothing else is.
   claim every step: Step {
     step.is_on_any(result.cuts)
-      == (is_on_an_edge(step, sheet.outlines) and not step.is_on_any(sheet.folds))
+      == (is_on_a_border(step, blank.borders) and not step.is_on_any(blank.folds))
   }
 
-  edges = merge(all_edges(sheet.outlines))
-  Drawing { cuts: all_without(edges, sheet.folds), creases: sheet.folds }
+  Drawing {
+    cuts: all_without(merge(all_edges(blank.borders)), blank.folds),
+    creases: blank.folds,
+    scale: blank.scale,
+    inner_points: blank.inner_points,
+  }
 }
 
-spec fn is_on_an_edge(step: Step, outlines: [Outline]) -> Bool {
-  any outline in outlines { step.is_around(outline.corners) }
+spec fn is_on_a_border(step: Step, borders: [List<Segment>]) -> Bool {
+  any border in borders { step.is_on_any(border) }
 }
 
-fn all_edges(outlines: [Outline]) -> List<Segment> {
-  claim every step: Step { step.is_on_any(result) == is_on_an_edge(step, outlines) }
+fn all_edges(borders: [List<Segment>]) -> List<Segment> {
+  claim every step: Step { step.is_on_any(result) == is_on_a_border(step, borders) }
 
-  outlines.flat_map(outline => outline.edges())
+  borders.flat_map(border => border)
 }
 
 // Joins edges that run along each other, so that the slit between touching pieces is cut once.

@@ -1,5 +1,6 @@
 import ./design
 import ./grid { Grid }
+import ./sheet { Sheet }
 import ./syntax
 import ./testing { segment }
 
@@ -9,7 +10,7 @@ fn listed(segments: [Segment]) -> Text {
 
 fn draw(source: Str) -> Drawing {
   carton = design.evaluate(syntax.parse(source))
-  Drawing(Sheet(carton, Grid.fitting(carton)))
+  Drawing(Blank(carton, Sheet(carton, Grid.fitting(carton))))
 }
 
 test "a wall is cut on both sides of a narrower flap's crease" {

@@ -126,7 +126,13 @@ pub fn contrast(a: Fraction, b: Fraction) -> (Text, Text) {
 // Writes a quotient as a decimal. It has enough places that two different numerators over the same
 // denominator never look alike.
 pub fn decimal_text(numerator: Integer, denominator: Integer) -> Text {
-  places = max(min_printed_places, denominator.decimal().size)
+  rounded_text(numerator, denominator, places_for(denominator))
+}
+
+// Returns enough places to tell apart any two numbers that differ by 1 / `parts` or more.
+pub fn places_for(parts: Integer) -> Size { max(min_printed_places, parts.decimal().size) }
+
+pub fn rounded_text(numerator: Integer, denominator: Integer, places: Size) -> Text {
   scaled = numerator.mul(Integer.from_int(10).pow(places)).div_rounded(denominator, :half_even)
     else panic("a denominator isn't zero")
 

@@ -1,4 +1,5 @@
 // Writes a drawing as an SVG file at full size, in millimeters.
+import big { Integer }
 import markup
 import ./drawing { Drawing }
 import ./fraction { Fraction }
@@ -7,8 +8,8 @@ import ./grid { Grid }
 
 const margin_mm = 5
 
-// `low` and `high` are the page's bottom left and top right corners, on the sheet.
-data Page { grid: Grid, low: Point, high: Point }
+// `low` and `high` are the page's bottom left and top right corners, in the drawing's steps.
+data Page { steps_per_mm: Integer, places: Size, low: Point, high: Point }
 
 fn Page.around(drawing: Drawing, grid: Grid) -> Page {
   var low = drawing.cuts[0].from, high = low
@@ -17,14 +18,44 @@ fn Page.around(drawing: Drawing, grid: Grid) -> Page {
     high = high.highest(cut.from).highest(cut.to)
   }
 
-  margin = grid.steps(Fraction.whole(margin_mm))
+  // The drawing's steps can be far finer than any two of its points are close, so they aren't what
+  // decides the number of places.
+  steps_per_mm = grid.steps(Fraction.whole(1)).mul(drawing.scale)
+  parts = steps_per_mm.div_rounded(least_gap(drawing), :floor) else panic("a gap isn't zero")
+
+  margin = steps_per_mm.mul_int(margin_mm)
   diagonal = Point { x: margin, y: margin }
-  Page { grid, low: low.sub(diagonal), high: high.add(diagonal) }
+  places = fraction.places_for(parts)
+  Page { steps_per_mm, places, low: low.sub(diagonal), high: high.add(diagonal) }
 }
+
+// Returns one step of the carton's grid, or less if two of the drawing's coordinates are closer.
+fn least_gap(drawing: Drawing) -> Integer {
+  var xs = List<Integer>(), ys = List<Integer>()
+  for line in drawing.cuts + drawing.creases {
+    xs += [line.from.x, line.to.x]
+    ys += [line.from.y, line.to.y]
+  }
+
+  narrowed(narrowed(drawing.scale, xs), ys)
+}
+
+fn narrowed(take gap: Integer, take coordinates: List<Integer>) -> Integer {
+  coordinates.sort_with((a, b) => a.compare(b) < 0)
+  coordinates.dedup()
+  for i in 1..coordinates.size {
+    between = coordinates[i].sub(coordinates[i - 1])
+    if between.compare(gap) < 0 { gap = between }
+  }
+
+  gap
+}
+
+fn Page.mm(self, steps: Integer) -> Text { fraction.rounded_text(steps, @steps_per_mm, @places) }
 
 // SVG measures down from the top left corner.
 fn Page.coordinates(self, point: Point) -> Text {
-  "{@grid.mm(point.x.sub(@low.x))} {@grid.mm(@high.y.sub(point.y))}"
+  "{@mm(point.x.sub(@low.x))} {@mm(@high.y.sub(point.y))}"
 }
 
 fn Page.path(self, points: [Point]) -> Html {
@@ -37,12 +68,15 @@ fn Page.path(self, points: [Point]) -> Html {
 }
 
 // The creases come first, since a machine has to score the board while the sheet still holds it.
+// So do the inner cuts. They meet no others, so a stroke that starts on one has only those.
 pub fn write(drawing: Drawing, grid: Grid) -> Text {
   page = Page.around(drawing, grid)
   size = page.high.sub(page.low)
-  (width, height) = (grid.mm(size.x), grid.mm(size.y))
+  (width, height) = (page.mm(size.x), page.mm(size.y))
   creases = drawing.creases.map(crease => page.path([crease.from, crease.to]))
-  cuts = strokes(drawing.cuts).map(points => page.path(points))
+  cuts = strokes(drawing.cuts)
+    .sorted_by(points => not drawing.inner_points.has(points[0]))
+    .map(points => page.path(points))
 
   document: Html = """
     <svg xmlns="http://www.w3.org/2000/svg" width="{width}mm" height="{height}mm" viewBox="0 0 {width} {height}">
