@@ -25,7 +25,15 @@ part closure() {
     height: depth
     round: min(depth / 2, length / 4)
   }
-  crease lid.top inset clearance to tuck.bottom
+
+  # Slit locks, which catch on the dust flaps. The fold stops short at each end, where the tuck is
+  # cut free of the lid, and a slit turns that cut into the lid.
+  let lock = min(8, length / 10)
+  let end = clearance + lock
+  let drop = min(2, width / 10)
+  crease lid.top inset end to tuck.bottom inset lock
+  slit in lid { from: [end, lid.height], to: [end, lid.height - drop] }
+  slit in lid { from: [lid.width - end, lid.height], to: [lid.width - end, lid.height - drop] }
 }
 
 part dust() {
@@ -46,6 +54,15 @@ crease front.face.right to right.face.left
 crease right.face.right to back.face.left
 crease back.face.right to left.face.left
 crease front.face.left to glue.bottom
+
+# A thumb notch, where the top lid tucks in.
+let thumb = min(20, length / 3, height / 2)
+cutout in front.face {
+  center: [front.face.width / 2, front.face.height]
+  width: thumb
+  height: thumb
+  round: thumb / 2
+}
 
 use top = closure()
 use bottom = closure()

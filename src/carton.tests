@@ -10,7 +10,17 @@ test "the tuck end carton has the size that its formulas give" {
   expect draw(tuck_end, ["thickness=0"]).contains(`width="282mm" height="260mm"`)
 }
 
-test "the tuck end carton is one cut around 12 creases, at any size" {
+test "the tuck end carton has a thumb notch, and a slit lock at each end of both tucks" {
+  svg = draw(tuck_end)
+  expect svg.contains("L 67.25 70.5 L 67.202 71.48") and svg.contains("L 57.25 80.5 ")
+  for lock in ["219.75 22 L 219.75 20", "156.75 22 L 156.75 20"] { expect svg.contains(lock) }
+  for lock in ["25.75 241.5 L 25.75 239.5", "88.75 241.5 L 88.75 239.5"] {
+    expect svg.contains(lock)
+  }
+}
+
+// Each lock has two loose ends: the tip of its slit, and the foot of the tuck's side.
+test "the tuck end carton is four cuts around 12 creases, at any size" {
   settings: List<Text> = [
     "length={each("20", "80", "333.33")}",
     "width={each("7.1", "200")}",
@@ -19,7 +29,7 @@ test "the tuck end carton is one cut around 12 creases, at any size" {
   ]
   (creases, cuts) = draw(tuck_end, settings).cut_text(`id="cuts"`)
   expect creases.count("<path") == 12
-  expect cuts is some(paths) and paths.count("<path") == 1 and paths.contains(" Z")
+  expect cuts is some(paths) and paths.count("<path") == 4 and not paths.contains(" Z")
 }
 
 test "the tray is cut around its outside, and nowhere else" {
