@@ -1,4 +1,6 @@
 // What's left of a carton once its features are cut out. Only a Blank can be drawn.
+part proofs/blank
+
 import big { Integer }
 import ./bits { Loop }
 import ./border { Place }
@@ -7,8 +9,8 @@ import ./fault { Remark }
 import ./fraction { Fraction }
 import ./geometry { Fold, Point, Segment }
 import ./outline { Outline }
-import ./region { Region }
-import ./sheet { Sheet }
+import ./region { Region, encloses }
+import ./sheet { Sheet, none_repeat }
 import ./step as steps { Step }
 
 // Slanted lines may cross between the sheet's steps, so each of those is `scale` steps here.
@@ -20,28 +22,135 @@ pub type Blank {
   pub readonly folds: List<Fold>,
   pub readonly inner_points: Set<Point>,
 }
+  claim @scale.value() > 0
   claim every step: Step { step.times_on(@folds) <= 1 }
 
 // A piece with features is the loops around the one bit that's left of it.
 type Board = whole | carved(List<Loop>)
 
 pub fn Blank.new(design: Design, sheet: Sheet) -> Blank {
+  claim if succeeds {
+    result.folds.size == sheet.folds.size
+      and every i, fold in sheet.folds { is_scaled(result.folds[i], fold, result.scale) }
+  }
+
+  // A piece that has no features keeps its whole outline.
+  claim if succeeds {
+    result.borders.size == design.pieces.size and every piece in 0..design.pieces.size {
+      has_features(piece, design)
+        or (piece < sheet.outlines.size
+          and goes_around(result.borders[piece], sheet.outlines[piece].corners, result.scale))
+    }
+  }
+
+  // Every crease is whole.
+  claim if succeeds {
+    every i in 0..design.features.size { spares_creases(i, design, sheet) }
+  }
+
   for i in 0..design.features.size { refuse_misplaced(i, design, sheet) }
 
-  var owned = List.filled(design.pieces.size, List<Size>())
-  for i, feature in design.features { owned[feature.piece].push(i) }
-  boards = List.filled_by(owned.size, piece => carve(piece, owned[piece], design, sheet))
-
+  boards = carve_all(design, sheet)
   scale = common_scale(boards)
   Blank {
     scale,
-    borders: List.filled_by(boards.size, i => boards[i].border(sheet.outlines[i], scale)),
-    folds: sheet.folds.map(fold => fold.scaled(scale)),
+    borders: all_borders(boards, sheet, scale),
+    folds: scaled_folds(sheet, scale),
     inner_points: Set.of(boards.flat_map(board => board.inner_points(scale))),
   }
 }
 
+spec fn has_features(piece: Int, design: Design) -> Bool {
+  any feature in design.features { feature.piece == piece }
+}
+
+spec fn is_scaled(large: Segment, small: Segment, scale: Integer) -> Bool {
+  large.from.spot() == small.from.spot().times(scale.value())
+    and large.to.spot() == small.to.spot().times(scale.value())
+}
+
+spec fn goes_around(lines: [Segment], corners: [Point], scale: Integer) -> Bool {
+  lines.size == corners.size and every i, line in lines {
+    next = corners[if i + 1 == corners.size { 0 } else { i + 1 }]
+    is_scaled(line, Segment { from: corners[i], to: next }, scale)
+  }
+}
+
+// Whether the feature has at most one point of each of its piece's creases.
+spec fn spares_creases(position: Int, design: Design, sheet: Sheet) -> Bool {
+  feature = design.features.get(position) else return false
+  outline = sheet.features.get(position) else return false
+  every i, crease in design.creases {
+    (crease.first.piece != feature.piece and crease.second.piece != feature.piece)
+      or (i < sheet.folds.size and only_touches(outline, sheet.folds[i]))
+  }
+}
+
+spec fn only_touches(outline: Outline, fold: Segment) -> Bool {
+  every a: Fraction {
+    every b: Fraction {
+      not (a.is_below(b)
+        and encloses(outline.corners, fold, a)
+        and encloses(outline.corners, fold, b))
+    }
+  }
+}
+
+fn carve_all(design: Design, sheet: Sheet) -> List<Board> {
+  claim if succeeds {
+    result.size == design.pieces.size
+      and every piece, board in result { board is :whole or has_features(piece, design) }
+  }
+
+  var owned = List.filled(design.pieces.size, List<Size>())
+  for i, feature in design.features {
+    invariant owned.size == design.pieces.size
+    invariant every piece, positions in owned {
+      positions.is_empty() or has_features(piece, design)
+    }
+
+    owned[feature.piece].push(i)
+  }
+
+  var boards = List<Board>()
+  for piece, positions in owned {
+    invariant boards.size == piece
+    invariant every done, board in boards { board is :whole or has_features(done, design) }
+
+    boards.push(carve(piece, positions, design, sheet))
+  }
+
+  boards
+}
+
+fn all_borders(boards: [Board], sheet: Sheet, scale: Integer) -> List<List<Segment>> {
+  claim result.size == boards.size
+  claim every i, board in boards {
+    if board is :whole {
+      i < sheet.outlines.size and goes_around(result[i], sheet.outlines[i].corners, scale)
+    }
+  }
+
+  var borders = List<List<Segment>>()
+  for i, board in boards { borders.push(board.border(sheet.outlines[i], scale)) }
+  borders
+}
+
+fn scaled_folds(sheet: Sheet, scale: Integer) -> List<Fold> {
+  proved require scale.value() > 0
+  claim result.size == sheet.folds.size
+  claim every i, fold in sheet.folds { is_scaled(result[i], fold, scale) }
+  claim every step: Step { step.times_on(result) <= 1 } by {
+    stay_apart(step, result, sheet.folds, scale)
+  }
+
+  sheet.folds.map(fold => fold.scaled(scale))
+}
+
 fn refuse_misplaced(position: Size, design: Design, sheet: Sheet) {
+  claim if succeeds { spares_creases(position, design, sheet) }
+
+  proof fraction.are_ordered()
   (feature, outline) = (design.features[position], sheet.features[position])
   (piece, region) = (design.pieces[feature.piece], Region(outline))
   for i, crease in design.creases {
@@ -60,6 +169,8 @@ fn refuse_misplaced(position: Size, design: Design, sheet: Sheet) {
 
 // `owned` has the positions of the piece's features.
 fn carve(position: Size, owned: [Size], design: Design, sheet: Sheet) -> Board {
+  claim if owned.is_empty() { succeeds and result is :whole }
+
   if owned.is_empty() { return :whole }
 
   region = Region(sheet.outlines[position])
@@ -85,6 +196,8 @@ fn carve(position: Size, owned: [Size], design: Design, sheet: Sheet) -> Board {
 
 // Returns the least number that makes every place on the boards' borders whole.
 fn common_scale(boards: [Board]) -> Integer {
+  claim result.value() > 0
+
   var scale = Integer.from_int(1)
   for board in boards {
     :carved(loops) = board else continue
@@ -103,6 +216,8 @@ fn common_multiple(scale: Integer, coordinate: Fraction) -> Integer {
 }
 
 fn Board.border(self, outline: Outline, scale: Integer) -> List<Segment> {
+  claim if self is :whole { goes_around(result, outline.corners, scale) }
+
   match self {
     :whole => outline.edges().map(edge => edge.scaled(scale))
     :carved(loops) => loops.flat_map(each_loop => {

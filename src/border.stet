@@ -52,11 +52,7 @@ pub fn trace(piece: Region, features: [Region]) -> List<Stretch> {
 fn stretches_of(line: Segment, piece: Region, features: [Region], others: [Size]) -> List<Stretch> {
   box = Outline([line.from, line.to])
   near = others.filter(i => features[i].outline.is_near(box))
-  contacts = near.filter_map(i => features[i].contact(line))
-  inside = piece.contact(line) else return []
-  if not inside.covers_left { return [] }
-
-  uncovered(inside.interval, contacts).map(interval => Stretch {
+  beside_board(line, piece, features, near).map(interval => Stretch {
     from: place_on(line, interval.start),
     to: place_on(line, interval.end),
     heading: line.heading(),
@@ -64,13 +60,52 @@ fn stretches_of(line: Segment, piece: Region, features: [Region], others: [Size]
   })
 }
 
+// Returns the parts of the line that have board on their left.
+fn beside_board(line: Segment, piece: Region, features: [Region], near: [Size]) -> List<Interval> {
+  claim every along: Fraction {
+    any_leads_on(result, along)
+      == (piece.is_left_of(line, along) and every i in near {
+        i < features.size and not features[i].is_left_of(line, along)
+      })
+  }
+
+  inside = piece.contact(line) else return []
+  if not inside.covers_left { return [] }
+  uncovered(inside.interval, near.filter_map(i => features[i].contact(line)))
+}
+
+spec fn any_leads_on(intervals: [Interval], along: Fraction) -> Bool {
+  any interval in intervals { interval.leads_on(along) }
+}
+
 // Returns the parts of `whole` that no contact covers, broken wherever one starts or ends.
 fn uncovered(whole: Interval, contacts: [Contact]) -> List<Interval> {
+  claim every along: Fraction {
+    any_leads_on(result, along)
+      == (whole.leads_on(along) and every contact in contacts { not contact.covers(along) })
+  }
+
+  proof fraction.are_ordered()
   var gaps = contacts.flat_map(contact => gaps_of(contact))
   gaps.sort_with((a, b) => a.start.is_less_than(b.start))
+  prove every along: Fraction {
+    any_leads_on(gaps, along) == any contact in contacts { contact.covers(along) }
+  }
 
   var parts = List<Interval>(), reached = copy whole.start
-  for gap in gaps {
+  for i, gap in gaps {
+    invariant every along: Fraction {
+      (any_leads_on(parts, along) or Interval { start: reached, end: whole.end }.leads_on(along))
+        == (whole.leads_on(along) and not any_leads_on(gaps[..i], along))
+    }
+
+    invariant every along: Fraction {
+      if any_leads_on(parts, along) { i > 0 and along.is_below(gaps[i - 1].start) }
+    }
+
+    // The proof can't tell that sorting worked, since a product might be too large to hold.
+    if i > 0 and gap.start.is_less_than(gaps[i - 1].start) { panic("the gaps are sorted") }
+
     part = Interval { start: reached, end: gap.start.lesser(whole.end) }
     if part.has_length() { parts.push(part) }
     reached = reached.greater(gap.end)
@@ -83,6 +118,8 @@ fn uncovered(whole: Interval, contacts: [Contact]) -> List<Interval> {
 
 // A contact that leaves the board alone still breaks the line, by a gap of no length at each end.
 fn gaps_of(contact: Contact) -> List<Interval> {
+  claim every along: Fraction { any_leads_on(result, along) == contact.covers(along) }
+
   Interval { start, end } = contact.interval
   if contact.covers_left { return [contact.interval] }
   [Interval { start, end: start }, Interval { start: end, end }]

@@ -14,6 +14,35 @@ pub spec fn Fraction.is_ratio(self, top: Int, bottom: Int) -> Bool {
   @top() * bottom == top * @bottom()
 }
 
+pub spec fn Fraction.is_below(self, other: Fraction) -> Bool {
+  opaque
+  @top() * other.bottom() < other.top() * @bottom()
+}
+
+pub proof fn are_ordered() {
+  claim every a: Fraction {
+    every b: Fraction { not (a.is_below(b) and b.is_below(a)) }
+  }
+
+  claim every a: Fraction {
+    every b: Fraction {
+      every c: Fraction {
+        if a.is_below(c) { a.is_below(b) or b.is_below(c) }
+      }
+    }
+  } by {
+    lies_on_one_side(a, b, c)
+  }
+}
+
+proof fn lies_on_one_side(a: Fraction, b: Fraction, c: Fraction) {
+  claim if a.is_below(c) { a.is_below(b) or b.is_below(c) }
+
+  prove (c.top() * a.bottom() - a.top() * c.bottom()) * b.bottom()
+    == (b.top() * a.bottom() - a.top() * b.bottom()) * c.bottom()
+      + (c.top() * b.bottom() - b.top() * c.bottom()) * a.bottom()
+}
+
 const min_printed_places = 6
 
 pub fn Fraction.whole(n: Int) -> Fraction {
@@ -98,6 +127,7 @@ pub fn Fraction.div(self, other: Fraction) -> Fraction? {
 
 pub fn Fraction.is_less_than(self, other: Fraction) -> Bool {
   claim result == (@top() * other.bottom() < other.top() * @bottom())
+  claim result == @is_below(other)
 
   @numerator.mul(other.denominator).compare(other.numerator.mul(@denominator)) < 0
 }

@@ -18,6 +18,8 @@ pub spec fn Point.spot(self) -> Spot { Spot { x: @x.value(), y: @y.value() } }
 
 pub spec fn Segment.span(self) -> Span { Span { from: @from.spot(), to: @to.spot() } }
 
+pub spec fn Spot.times(self, scale: Int) -> Spot { Spot { x: @x * scale, y: @y * scale } }
+
 // The length of a level or upright span.
 pub spec fn Span.length(self) -> Int { (@to.x - @from.x).abs() + (@to.y - @from.y).abs() }
 

@@ -31,6 +31,11 @@ pub fn Outline.new(take corners: List<Point>) -> Outline {
 }
 
 pub fn Outline.edges(self) -> List<Segment> {
+  claim result.size == @corners.size
+  claim every i, edge in result {
+    edge.from == @corners[i] and edge.to == @corners[if i + 1 == @corners.size { 0 } else { i + 1 }]
+  }
+
   claim every step: Step { step.is_on_any(result) == step.is_around(@corners) }
 
   List.filled_by(@corners.size, i => Segment {

@@ -1,4 +1,6 @@
 // A piece, a cutout or a slit as a convex set of points, and exactly where a line meets one.
+part incidence, proofs/region
+
 import big { Integer }
 import ./fraction { Fraction }
 import ./geometry { Point, Segment }
@@ -21,15 +23,43 @@ fn Bound.through(point: Point, take inward: Point) -> Bound {
   Bound { limit: inward.dot(point), inward }
 }
 
-fn Bound.depth(self, point: Point) -> Integer { @inward.dot(point).sub(@limit) }
+fn Bound.left_of(edge: Segment) -> Bound {
+  claim every point: Point { result.level(point) == leftness(edge, point) }
+
+  Bound.through(edge.from, edge.heading().turned(1))
+}
+
+fn Bound.ahead_of(edge: Segment) -> Bound {
+  claim every point: Point { result.level(point) == advance(edge, point) }
+
+  Bound.through(edge.from, edge.heading())
+}
+
+fn Bound.is_leftward(self, line: Segment) -> Bool {
+  claim result == @opens_left(line)
+
+  @inward.dot(line.heading().turned(1)).sign() >= 0
+}
+
+fn Bound.depth(self, point: Point) -> Integer {
+  claim result.value() == @level(point)
+
+  @inward.dot(point).sub(@limit)
+}
 
 pub fn Region.new(take outline: Outline) -> Region {
+  claim every line: Segment {
+    every along: Fraction {
+      result.holds(line, along) == encloses((old outline).corners, line, along)
+    }
+  }
+
   edges = outline.edges()
-  var bounds = edges.map(edge => Bound.through(edge.from, edge.heading().turned(1)))
+  var bounds = edges.map(edge => Bound.left_of(edge))
 
   // A slit's two edges only keep it to a line, so it needs a bound across each end too.
   if edges.size == 2 {
-    bounds += edges.map(edge => Bound.through(edge.from, edge.heading()))
+    bounds += [Bound.ahead_of(edges[0]), Bound.ahead_of(edges[1])]
   }
 
   Region { outline, bounds }
@@ -49,24 +79,76 @@ pub fn Interval.meets(self, other: Interval) -> Bool {
 
 // Returns none if no point of the line is in the region.
 pub fn Region.contact(self, line: Segment) -> Contact? {
-  left = line.heading().turned(1)
-  var start = Fraction.whole(0), end = Fraction.whole(1), covers_left = true
-  for bound in @bounds {
-    (first, last) = (bound.depth(line.from), bound.depth(line.to))
-    if first.sign() < 0 and last.sign() < 0 { return none }
-
-    if first.sign() < 0 {
-      start = start.greater(crossing(first, last))
-    } else if last.sign() < 0 {
-      end = end.lesser(crossing(first, last))
-    } else if first.sign() == 0 and last.sign() == 0 and bound.inward.dot(left).sign() < 0 {
-      covers_left = false
-    }
+  claim every along: Fraction {
+    @holds(line, along) == (result is some(contact) and contact.interval.has(along))
   }
 
-  if end.is_less_than(start) { return none }
-  Contact { interval: Interval { start, end }, covers_left }
+  claim every along: Fraction {
+    @is_left_of(line, along) == (result is some(contact) and contact.covers(along))
+  }
+
+  whole = Interval { start: Fraction.whole(0), end: Fraction.whole(1) }
+  var found = Contact { interval: whole, covers_left: true }
+  for i, bound in @bounds {
+    invariant every along: Fraction {
+      found.interval.has(along)
+        == (is_on_line(along) and every done in @bounds[..i] { done.holds(line, along) })
+    }
+
+    invariant every along: Fraction {
+      found.covers(along)
+        == (leads_along_line(along) and every done in @bounds[..i] { done.is_left_of(line, along) })
+    }
+
+    if not found.narrow(bound, line) { return none }
+  }
+
+  proof fraction.are_ordered()
+  if found.interval.end.is_less_than(found.interval.start) { none } else { found }
 }
 
-// Returns how far along a line its depth is zero, given its depth at each end.
-fn crossing(first: Integer, last: Integer) -> Fraction { Fraction.ratio(first, first.sub(last)) }
+// Keeps the part that's within the bound. Returns false if the whole line is beyond it.
+fn Contact.narrow(edit self, bound: Bound, line: Segment) -> Bool {
+  claim every along: Fraction {
+    if is_on_line(along) {
+      (result and @interval.has(along))
+        == ((old self).interval.has(along) and bound.holds(line, along))
+    }
+  } by {
+    bound.keeps_sign(line, along)
+  }
+
+  claim every along: Fraction {
+    if leads_along_line(along) {
+      (result and @covers(along)) == ((old self).covers(along) and bound.is_left_of(line, along))
+    }
+  } by {
+    bound.keeps_sign(line, along)
+  }
+
+  claim every along: Fraction {
+    (not @interval.has(along) or (old self).interval.has(along))
+      and (not @covers(along) or (old self).covers(along))
+  }
+
+  proof fraction.are_ordered()
+  (first, last) = (bound.depth(line.from), bound.depth(line.to))
+  if first.sign() < 0 and last.sign() < 0 { return false }
+
+  if first.sign() < 0 or last.sign() < 0 {
+    crossing = Fraction.ratio(first, first.sub(last))
+    prove every along: Fraction { bound.changes_sign_at(crossing, line, along) } by {
+      bound.changes_sign(crossing, line, along)
+    }
+
+    if first.sign() < 0 {
+      @interval.start = @interval.start.greater(crossing)
+    } else {
+      @interval.end = @interval.end.lesser(crossing)
+    }
+  } else if first.sign() == 0 and last.sign() == 0 and not bound.is_leftward(line) {
+    @covers_left = false
+  }
+
+  true
+}

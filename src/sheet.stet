@@ -15,6 +15,13 @@ pub type Sheet {
 }
   claim none_overlap(@outlines)
   claim every step: Step { step.times_on(@folds) <= 1 }
+  claim none_repeat(@folds)
+
+pub spec fn none_repeat(folds: [Fold]) -> Bool {
+  every later in 0..folds.size {
+    every earlier in 0..later { not folds[earlier].runs_along(folds[later]) }
+  }
+}
 
 spec fn none_overlap(outlines: [Outline]) -> Bool {
   every later in 0..outlines.size {
@@ -66,6 +73,7 @@ pub fn Sheet.new(design: Design, grid: Grid) -> Sheet {
 
 // A line that's scored twice may crack.
 fn refuse_repeated_creases(design: Design, folds: [Fold]) {
+  claim if succeeds { none_repeat(folds) }
   claim if succeeds {
     every step: Step { step.times_on(folds) <= 1 }
   }
