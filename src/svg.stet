@@ -31,6 +31,9 @@ fn Page.around(drawing: Drawing, grid: Grid) -> Page {
 
 // Returns one step of the carton's grid, or less if two of the drawing's coordinates are closer.
 fn least_gap(drawing: Drawing) -> Integer {
+  // If every point is on the grid, then none are closer.
+  if drawing.scale == Integer.from_int(1) { return drawing.scale }
+
   var xs = List<Integer>(), ys = List<Integer>()
   for line in drawing.cuts + drawing.creases {
     xs += [line.from.x, line.to.x]
