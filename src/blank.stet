@@ -144,6 +144,7 @@ fn scaled_folds(sheet: Sheet, scale: Integer) -> List<Fold> {
     stay_apart(step, result, sheet.folds, scale)
   }
 
+  // allow(slow-guard): it's two comparisons for each crease.
   sheet.folds.map(fold => fold.scaled(scale))
 }
 

@@ -1,4 +1,4 @@
-// A carton laid flat, with no piece on top of another. Only a Sheet can be drawn.
+// A carton laid flat, with no piece on top of another. Only a Sheet can be made into a Blank.
 import ./design { Design }
 import ./fault { Remark }
 import ./geometry { Fold }
