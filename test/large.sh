@@ -27,3 +27,31 @@ awk 'BEGIN {
 }' > deep.carton
 "$PROGRAM" deep.carton -o deep.svg
 grep -qF 'width="17mm" height="11mm"' deep.svg
+
+# A panel with 900 round holes. Each is one closed cut, and the outline comes after them all.
+awk 'BEGIN {
+  print "panel vent { width: 120, height: 120 }"
+  for (x = 2; x < 120; x += 4) for (y = 2; y < 120; y += 4)
+    print "cutout in vent { center: [" x ", " y "], width: 2, height: 2, round: 1 }"
+}' > vent.carton
+"$PROGRAM" vent.carton -o vent.svg
+test "$(grep -c ' Z"' vent.svg)" = 901
+grep '<path' vent.svg | tail -n 1 | grep -qF '"M 5 125 L 5 5 L 125 5 L 125 125 Z"'
+
+# 1,000 slits, which each cross the bottom edge at a fraction with a different denominator.
+awk 'BEGIN {
+  print "panel comb { width: 3000, height: 2000 }"
+  for (i = 0; i < 1000; i++)
+    print "slit in comb { from: [" 3 * i + 1 ", -1], to: [" 3 * i + 2 ", " i + 2 "] }"
+}' > comb.carton
+"$PROGRAM" comb.carton -o comb.svg
+test "$(grep -c '<path' comb.svg)" = 1001
+grep -qF '"M 6.333333 2005 L 7 2003"' comb.svg
+
+# One more slit meets all but the first eight, and cuts off a bit to the left of each that it meets.
+echo 'slit in comb { from: [0, 10], to: [2999, 10] }' >> comb.carton
+code=0
+"$PROGRAM" comb.carton -o broken.svg 2> err || code=$?
+test "$code" = 1
+grep -qF "comb.carton:1:1: error: panel 'comb' would fall into 993 bits" err
+test ! -e broken.svg
