@@ -31,22 +31,15 @@
 - Creases may form a loop only if it closes on the flat sheet, so a glue seam isn't a crease.
 - Two pieces may share several creases, but no two creases may run along each other.
 - Pieces that touch without a crease between them are parted by a single cut.
-- A cutout or a slit acts on its own piece alone, and whatever lies beyond that outline is ignored.
-- A notch's mouth is cut only where another piece's board touches it.
-- A cutout's width and height are above zero, and its `round` is from zero to half of either. A slit
-  has some length.
-- A cutout or a slit may touch its piece's creases only at a point, and has to reach inside its
-  outline. One that lies wholly in another's waste is no error, and cuts nothing.
-- Board that's held only at a point, or only through another piece, counts as apart. That's judged
-  after all of a piece's cutouts and slits.
-- Overlaps and edge lengths are judged on whole pieces, and before anything is cut out of them.
-- A formula can read the `width` and `height`, with allowances, of a piece that a crease could name
-  there. So a piece can't read its own, and a part can't read those of a piece outside it.
+- A cutout or a slit that lies wholly in another's waste is no error, and cuts nothing.
+- A slit may cross its piece's crease, since what's beyond is ignored, so it only touches at a point.
+- Board that's held only through a crease to another piece counts as apart. A bit that comes loose
+  is no fault if other cutouts remove all of it.
+- A piece can't read its own `width` or `height`, and a part can't read those of a piece outside it.
 - A part's body is only evaluated when it's used, so an unused one is checked for syntax alone.
 - A line ends with LF, CR LF or a lone CR. A comment also ends at Unicode's other line breaks, so it
   never hides a declaration. Of those, a form feed counts as a space, and the rest are refused.
 - Uses of parts may nest 1,000 deep, and a formula's parentheses and minus signs 999 deep.
-- The page fits what's left, with a margin of 5 mm. It lists the creases, then the openings and slits
-  that meet no outline, even through each other, and then the other cuts.
+- The page has a margin of 5 mm, and lists the creases before the cuts.
 - The page's numbers are rounded to six places, or to more if the carton's sizes are finer or its
   cuts end closer together, so that different points never look alike.

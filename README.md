@@ -35,6 +35,7 @@ and 3 if the drawing can't be written.
 | `allowance NAME = FORMULA` | Extra length for a fold, usually a formula in `thickness`. |
 | `panel NAME { … }`, `flap NAME { … }` | A wall or a tab, with the properties below. |
 | `crease EDGE to EDGE` | A fold that joins two pieces. |
+| `cutout in PIECE { … }`, `slit in PIECE { … }` | An opening or a single cut, as described below. |
 | `part NAME(A, B) { … }` | Declarations to reuse, of any kind but `param` and `part`. |
 | `use NAME = PART(1, 2)` | One copy of a part. Its pieces are called `NAME.piece`. |
 
@@ -60,6 +61,24 @@ turned. It's the straight part of that side, so a tapered side can't fold. `lid.
 2 mm at each end out of the crease, and `inset [2, 5]` gives each end its own, starting with the left
 or the bottom one. The first panel lies upright, and every other piece is turned to meet its crease.
 
+## Cutouts and slits
+
+    # A window, a thumb notch and a slit, for the carton above.
+    cutout in back { center: [back.width / 2, 70], width: 40, height: 30, round: 4 }
+    cutout in back { center: [back.width / 2, 0], width: 20, height: 20, round: 10 }
+    slit in top.lid { from: [10, 20], to: [20, 30] }
+
+A point is measured right and up from the piece's bottom left corner, allowances included, and turns
+with the piece. It may be negative. A **cutout** removes a rectangle, whose width and height are
+above zero. `round` is optional, and rounds all four corners, by up to half of the shorter side. A
+**slit** is one straight cut of some length, at any slope.
+
+Each acts on its own piece alone, and whatever lies beyond that outline is ignored, so a cutout across
+an edge makes a notch. The knife follows the border of the board that's left, and the slits through
+it, once. So cutouts that overlap or share an edge make one opening, and a notch's mouth is cut only
+where another piece's board touches it. Openings and slits that meet no outline, even through each
+other, come first in `cuts`, while the sheet still holds the blank. The page fits what's left.
+
 ## Faults
 
 A crease's two edges have to be exactly as long as each other, and pieces may touch but not overlap.
@@ -77,6 +96,13 @@ If the example is saved as box.carton, and `back` loses one `fold`, there's no d
     box.carton:13:1: note: 'top' is this use of part 'closure'
       | use top = closure(50)
       | ^
+
+Those two rules are judged on whole pieces, before anything is cut out. Then it's also a fault if:
+- A cutout or a slit covers or runs along a stretch of one of its piece's creases. It may touch one
+  at a point. The error gives it and the crease.
+- It never reaches inside its piece's outline. The error gives it and the piece.
+- Together they leave a piece in several bits, or leave nothing of it. Board that's held only at a
+  point counts as apart. The error gives the piece, and a cutout or a slit that borders the break.
 
 ## What's proved, and what's tested
 
