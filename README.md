@@ -106,10 +106,10 @@ Those two rules are judged on whole pieces, before anything is cut out. Then it'
 
 ## What's proved, and what's tested
 
-The proofs start from the pieces and creases that were read from the file, with their formulas
-worked out and their names looked up. That those are the ones you wrote is only tested. The proofs
-end at the two lists of lines, cuts and creases, that are handed to the SVG writer. They say what's
-true of any carton that's drawn, and not that a good one always is, or that nothing crashes.
+The proofs start from the declarations that were read from the file, with their formulas worked out
+and their names looked up. That those are the ones you wrote is only tested. The proofs end at the
+two lists of lines, cuts and creases, that are handed to the SVG writer. They say what's true of any
+carton that's drawn, and not that a good one always is, or that nothing crashes.
 
 **Proved:**
 - A crease's two edges pass their test exactly when they're equally long and have something left to
@@ -120,33 +120,47 @@ true of any carton that's drawn, and not that a good one always is, or that noth
 - The straight part of each side of a piece is an edge of its outline, at its declared size with its
   allowances. Those edges are only ever turned and shifted, all together.
 - No two pieces overlap: a straight line divides each pair of outlines.
-- The cuts are the edges of those outlines, at any slope, less the creases. So no part of a crease
-  is cut, every other edge is, and nothing else is.
+- The cuts are the borders of the pieces, at any slope, less the creases. So no part of a crease is
+  cut, the rest of every border is, and nothing else is.
+- The border of a piece with no cutout or slit is its whole outline. Any other piece's border is
+  only tested, apart from one step: given a line and the cutouts near it, the parts that are kept
+  are just those with board on their left.
+- No cutout or slit has more than one point of any of its piece's creases. Working out its corners,
+  and laying it on the sheet with its piece, are only tested.
 - No stretch is cut twice or scored twice.
 - Adding, subtracting, multiplying, dividing and comparing two numbers is exact, and no length is
   rounded when the pieces are laid out, however fine its fractions are.
 - A drawing is written only after the whole carton has been drawn without a fault.
 
 **Checked on every run:** a division that has to be exact leaves no remainder, or the program stops.
-The proofs rely on that wherever a greatest common divisor is taken out.
+The proofs rely on that wherever a greatest common divisor is taken out. It also stops if the places
+where cutouts meet a line weren't sorted. And a piece with cutouts or slits is drawn only if its
+border is counted as one bit of board.
 
 **Only tested:**
 - Reading the file and `--set`, working out formulas, and expanding parts.
-- That no piece, crease, allowance, corner or inset is lost on the way, and that each crease gets
-  the pieces and sides that you named.
+- That no piece, crease, cutout, slit, allowance, corner or inset is lost on the way, and that each
+  gets the pieces and sides that you named.
 - The slanted and rounded edges of an outline, that it has no other edges, and that it's convex.
+- Tracing the border that cutouts and slits leave, counting its bits, and that each reaches inside
+  its piece.
 - That a good carton is accepted, such as one whose pieces only touch, and that a loose piece isn't.
 - What errors say, and their lines and columns.
-- Writing the SVG: that each line is in the right group, joining cuts into paths, the page, and
-  turning lengths into decimals.
+- Writing the SVG: that each line is in the right group, joining cuts into paths, putting the inner
+  ones first, the page, and turning lengths into decimals.
 
-Two models follow generated cartons from their text to the SVG or the error. src/model.tests draws
+Three models follow generated cartons from their text to the SVG or the error. src/model.tests draws
 rectangles on squared paper. src/shaped_model.tests adds tapers, chamfers, rounds, parts, loops and
 fractions of a millimeter. It checks the declarations that are named for an overlap, a mismatch, a
-loop that doesn't close and a repeated crease.
+loop that doesn't close and a repeated crease. src/feature_model.tests has cutouts without
+rounds, and level, upright and diagonal slits, with their faults and the order of the cuts. A fourth
+model, src/slanted_model.tests, checks one piece's border and bits at any slope.
 
-The terms that the claims use are in src/measures.stet, src/step.stet and src/layout.stet, and the
-lemmas are in src/proofs/.
+The terms that the claims use are in src/measures.stet, src/step.stet, src/layout.stet and
+src/incidence.stet, and the lemmas are in src/proofs/.
 
 Time grows with the square of the number of pieces: 1,000 take about half a second, and 4,000 take
-about 4 seconds if half of them are rounded, or 20 if all are.
+about 4 seconds if half of them are rounded, or 20 if all are. A panel with 900 round holes takes
+under a second, and one with 10,000 takes 10 seconds and 1.2 GB. Round cutouts that all overlap each
+other are slower: 100 take 3 seconds, and 300 take 27. Slanted lines that cross make every number
+longer, so 500 flaps that each have a different round notch in a taper take 400 MB.
