@@ -104,7 +104,6 @@ fn carve_all(design: Design, sheet: Sheet) -> List<Board> {
 
   var owned = List.filled(design.pieces.size, List<Size>())
   for i, feature in design.features {
-    invariant owned.size == design.pieces.size
     invariant every piece, positions in owned {
       positions.is_empty() or has_features(piece, design)
     }
@@ -113,12 +112,7 @@ fn carve_all(design: Design, sheet: Sheet) -> List<Board> {
   }
 
   var boards = List<Board>()
-  for piece, positions in owned {
-    invariant boards.size == piece
-    invariant every done, board in boards { board is :whole or has_features(done, design) }
-
-    boards.push(carve(piece, positions, design, sheet))
-  }
+  for piece, positions in owned { boards.push(carve(piece, positions, design, sheet)) }
 
   boards
 }

@@ -30,17 +30,7 @@ pub proof fn are_ordered() {
         if a.is_below(c) { a.is_below(b) or b.is_below(c) }
       }
     }
-  } by {
-    lies_on_one_side(a, b, c)
   }
-}
-
-proof fn lies_on_one_side(a: Fraction, b: Fraction, c: Fraction) {
-  claim if a.is_below(c) { a.is_below(b) or b.is_below(c) }
-
-  prove (c.top() * a.bottom() - a.top() * c.bottom()) * b.bottom()
-    == (b.top() * a.bottom() - a.top() * b.bottom()) * c.bottom()
-      + (c.top() * b.bottom() - b.top() * c.bottom()) * a.bottom()
 }
 
 const min_printed_places = 6

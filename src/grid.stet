@@ -43,10 +43,8 @@ pub fn Grid.fitting(design: Design) -> Grid {
     grid.fit_edge(crease.second)
   }
 
-  for i, feature in design.features {
+  for feature in design.features {
     invariant every piece in design.pieces { piece.fits(grid) }
-    invariant every done in design.creases { done.first.fits(grid) and done.second.fits(grid) }
-    invariant every done in design.features[..i] { done.form.fits(grid) }
 
     grid.fit_form(feature.form)
   }

@@ -122,8 +122,6 @@ fn Contact.narrow(edit self, bound: Bound, line: Segment) -> Bool {
     if leads_along_line(along) {
       (result and @covers(along)) == ((old self).covers(along) and bound.is_left_of(line, along))
     }
-  } by {
-    bound.keeps_sign(line, along)
   }
 
   claim every along: Fraction {

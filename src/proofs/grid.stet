@@ -57,6 +57,5 @@ pub proof fn Grid.keeps_order(self, a: Fraction, b: Fraction) {
     scale = @steps_per_mm.value()
     prove (@count(b) - @count(a)) * (a.bottom() * b.bottom())
       == (b.top() * a.bottom() - a.top() * b.bottom()) * scale
-    prove a.bottom() * b.bottom() > 0
   }
 }

@@ -40,6 +40,7 @@ proof fn blend_changes_sign(root: Fraction, first: Int, last: Int, along: Fracti
   claim along.is_below(root) == (if first < last { here < 0 } else { here > 0 })
   claim root.is_below(along) == (if first < last { here > 0 } else { here < 0 })
 
+  // The depth is the slope times the distance from the root.
   prove here * root.bottom()
     == (last - first) * (along.top() * root.bottom() - root.top() * along.bottom())
 }
