@@ -73,11 +73,12 @@ with the piece. It may be negative. A **cutout** removes a rectangle, whose widt
 above zero. `round` is optional, and rounds all four corners, by up to half of the shorter side. A
 **slit** is one straight cut of some length, at any slope.
 
-Each acts on its own piece alone, and whatever lies beyond that outline is ignored, so a cutout across
-an edge makes a notch. The knife follows the border of the board that's left, and the slits through
-it, once. So cutouts that overlap or share an edge make one opening, and a notch's mouth is cut only
-where another piece's board touches it. Openings and slits that meet no outline, even through each
-other, come first in `cuts`, while the sheet still holds the blank. The page fits what's left.
+Each acts on its own piece alone, and whatever lies beyond that outline is ignored, so a cutout
+across an edge makes a notch. The knife follows the border of the board that's left, and the slits
+through it, once. So cutouts that overlap or share an edge make one opening, and a notch's mouth is
+cut only where another piece's board touches it. Openings and slits that meet no outline, even
+through each other, come first in `cuts`, while the sheet still holds the blank. The page fits
+what's left.
 
 ## Faults
 
@@ -152,9 +153,9 @@ border is counted as one bit of board.
 Three models follow generated cartons from their text to the SVG or the error. src/model.tests draws
 rectangles on squared paper. src/shaped_model.tests adds tapers, chamfers, rounds, parts, loops and
 fractions of a millimeter. It checks the declarations that are named for an overlap, a mismatch, a
-loop that doesn't close and a repeated crease. src/feature_model.tests has cutouts without
-rounds, and level, upright and diagonal slits, with their faults and the order of the cuts. A fourth
-model, src/slanted_model.tests, checks one piece's border and bits at any slope.
+loop that doesn't close and a repeated crease. src/feature_model.tests has cutouts without rounds,
+and level, upright and diagonal slits, with their faults and the order of the cuts. A fourth model,
+src/slanted_model.tests, checks one piece's border and bits at any slope.
 
 The terms that the claims use are in src/measures.stet, src/step.stet, src/layout.stet and
 src/incidence.stet, and the lemmas are in src/proofs/.
