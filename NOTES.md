@@ -1,9 +1,9 @@
 # Notes
 
 ## Open questions about the spec
-- **Does an opening that only touches a crease "meet an outline"?** Yes, since a crease is part of
-  its piece's outline. So it isn't among the cuts that come first, and may be cut after the blank is
-  free. The same goes for a slit that starts on a crease.
+- **May a crease inside a piece run across a cutout, or along a slit?** No. The ticket doesn't list
+  that fault, but rules 1 and 7 say that no crease is cut and all are whole. So it's refused as for
+  any other crease, and the error gives both. To fold across a window, declare a crease on each side.
 
 ## Rules that must always hold
 1. A crease never comes out as a cut, not even in part.
@@ -15,6 +15,8 @@
 6. The drawing has the sizes that I asked for, with my allowances added.
 7. Only what I cut out falls away: every piece in a drawing is still one bit of board, and all its
    creases are whole.
+8. In a drawing, each crease inside a piece is scored once, just where I put it, and never beyond
+   that piece's outline.
 
 ## Other rules
 - Allowances are declared on a piece's width or height. A crease never adds length by itself.
@@ -35,6 +37,10 @@
 - A slit may cross its piece's crease, since what's beyond is ignored, so it only touches at a point.
 - Board that's held only through a crease to another piece counts as apart. A bit that comes loose
   is no fault if other cutouts remove all of it.
+- A crease that joins pieces is part of their outlines, so an opening or a slit that touches one
+  isn't among the cuts that come first. Touching a crease inside a piece makes no difference.
+- A crease inside a piece that only follows its outline, even along a crease there, never reaches
+  inside it.
 - A piece can't read its own `width` or `height`, and a part can't read those of a piece outside it.
 - A part's body is only evaluated when it's used, so an unused one is checked for syntax alone.
 - A line ends with LF, CR LF or a lone CR. A comment also ends at Unicode's other line breaks, so it
@@ -42,4 +48,5 @@
 - Uses of parts may nest 1,000 deep, and a formula's parentheses and minus signs 999 deep.
 - The page has a margin of 5 mm, and lists the creases before the cuts.
 - The page's numbers are rounded to six places, or to more if the carton's sizes are finer or its
-  cuts end closer together, so that different points never look alike.
+  cuts end closer together, so that different points never look alike. Creases inside pieces never
+  add places to the rest of the page. If they're finer or end closer, only their own paths get more.
