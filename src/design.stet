@@ -13,6 +13,7 @@ import ./tokens { Name }
 pub data Design {
   pieces: List<Piece> = [],
   creases: List<Crease> = [],
+  scores: List<Score> = [],
   features: List<Feature> = [],
 }
 
@@ -50,6 +51,9 @@ pub type Edge {
   pub readonly inset: (Fraction, Fraction),
 }
   claim @inset.0.top() >= 0 and @inset.1.top() >= 0
+
+// A crease inside a piece. `piece` is a position in the design's pieces.
+pub data Score { at: Size, uses: List<Remark>, piece: Size, from: Position, to: Position }
 
 // A cutout or a slit. `piece` is a position in the design's pieces.
 pub data Feature { at: Size, uses: List<Remark>, piece: Size, form: Form }
@@ -153,6 +157,7 @@ fn Builder.add_all(edit self, declarations: [Declaration], edit scope: Scope) fa
       :value(value) => scope.declare_value(value)
       :piece(piece) => @add_piece(piece, edit scope)
       :crease(crease) => @design.creases.push(scope.crease(crease))
+      :score(score) => @design.scores.push(scope.score(score))
       :feature(feature) => @design.features.push(scope.feature(feature))
       :part(part) => @declare_part(part, scope)
       :use(use) => @add_use(use, edit scope) catch TooDeep(_) {
@@ -208,7 +213,7 @@ fn Builder.add_use(edit self, use: syntax.Use, edit scope: Scope) {
   }
 
   (first_piece, first_crease) = (@design.pieces.size, @design.creases.size)
-  first_feature = @design.features.size
+  (first_score, first_feature) = (@design.scores.size, @design.features.size)
 
   @add_all(part.declaration.body, edit inner) catch fault {
     fail Fault { ..fault, notes: fault.notes + [note] }
@@ -216,6 +221,7 @@ fn Builder.add_use(edit self, use: syntax.Use, edit scope: Scope) {
 
   for edit piece in @design.pieces[first_piece..] { piece.uses.push(note) }
   for edit crease in @design.creases[first_crease..] { crease.uses.push(note) }
+  for edit score in @design.scores[first_score..] { score.uses.push(note) }
   for edit feature in @design.features[first_feature..] { feature.uses.push(note) }
   for name, member in inner.members { scope.members["{use.name.text}.{name}"] = member }
 }
@@ -428,6 +434,16 @@ fn Scope.edge(self, edge: syntax.Edge) -> Edge {
   }
 
   Edge { piece, side: edge.side, inset }
+}
+
+fn Scope.score(self, score: syntax.Score) -> Score {
+  piece = @find_piece(score.piece).position
+  (from, to) = (@position(score.from), @position(score.to))
+  if from == to {
+    fail Fault { at: score.at, message: "this crease has no length" }
+  }
+
+  Score { at: score.at, uses: [], piece, from, to }
 }
 
 fn Scope.feature(self, feature: syntax.Feature) -> Feature {

@@ -267,3 +267,26 @@ test "a feature that has no size, or too round a corner, is refused" {
     == "3:29 'round' is 2 mm, but half of this cutout's height is only 1.5 mm"
   expect features(`slit in a { from: [1 / 2, 3], to: [0.5, 3] }`) == "2:1 this slit has no length"
 }
+
+// Describes the scores that follow a panel, or else gives the fault.
+fn scores(declarations: Str) -> Text {
+  source = `panel a { width: 9, height: 8 }` + "\n{declarations}"
+  design = evaluate(syntax.parse(source)) catch fault { return testing.summary(fault, source) }
+  design.scores.map(s => "{s.piece} {s.from.x},{s.from.y}-{s.to.x},{s.to.y}").join("; ")
+}
+
+test "scores are in the order declared, with a part's where it's used" {
+  source = `
+    part p(x) { flap f { width: 1, height: 1 } crease in f { from: [x, 0], to: [1, 1] } }
+    crease in a { to: [a.width / 2, a.height], from: [-1, 0] }
+    use u = p(5)
+    crease in u.f { from: [0, 0], to: [2, 3] }
+    `
+  expect scores(source) == "0 -1,0-4.5,8; 1 5,0-1,1; 1 0,0-2,3"
+}
+
+test "a score needs a piece and a length" {
+  expect scores(`crease in b { from: [0, 0], to: [1, 1] }`)
+    == "2:11 no panel or flap named 'b' is declared before this"
+  expect scores(`crease in a { from: [1 / 2, 3], to: [0.5, 3] }`) == "2:1 this crease has no length"
+}

@@ -7,6 +7,7 @@ pub type Declaration =
   | value(Value)
   | piece(Piece)
   | crease(Crease)
+  | score(Score)
   | feature(Feature)
   | part(Part)
   | use(Use)
@@ -39,6 +40,9 @@ pub type Side = bottom | right | top | left
 // `piece` is a path such as top.lid if the piece is inside a use of a part.
 // `inset` is how much of the side, at each end, is left out of the crease.
 pub data Edge { piece: Name, side: Side, inset: (Formula, Formula)? }
+
+// A score is a crease inside one piece. `piece` is a path, as an edge's is.
+pub data Score { at: Size, piece: Name, from: Position, to: Position }
 
 // A feature is something that's cut in a piece. `piece` is a path, as an edge's is.
 pub data Feature { at: Size, piece: Name, form: Form }
@@ -74,7 +78,7 @@ fn parse_declaration(edit tokens: Tokens, wanted: Str) -> Declaration {
   if tokens.eat_keyword("allowance") { return :value(parse_value(edit tokens, :allowance)) }
   if tokens.eat_keyword("panel") { return :piece(parse_piece(edit tokens, at, :panel)) }
   if tokens.eat_keyword("flap") { return :piece(parse_piece(edit tokens, at, :flap)) }
-  if tokens.eat_keyword("crease") { return :crease(parse_crease(edit tokens, at)) }
+  if tokens.eat_keyword("crease") { return parse_crease_or_score(edit tokens, at) }
   if tokens.eat_keyword("cutout") { return :feature(parse_cutout(edit tokens, at)) }
   if tokens.eat_keyword("slit") { return :feature(parse_slit(edit tokens, at)) }
   if tokens.eat_keyword("use") { return :use(parse_use(edit tokens, at)) }
@@ -176,6 +180,19 @@ fn parse_dimension(edit tokens: Tokens) -> Dimension {
   Dimension { nominal, allowances }
 }
 
+// A piece or a use may be named `in`, but then a dot follows it.
+fn parse_crease_or_score(edit tokens: Tokens, at: Size) -> Declaration {
+  var ahead = copy tokens
+  if ahead.eat_keyword("in") and not ahead.eat(".") { return :score(parse_score(edit tokens, at)) }
+  :crease(parse_crease(edit tokens, at))
+}
+
+fn parse_score(edit tokens: Tokens, at: Size) -> Score {
+  piece = parse_owner(edit tokens)
+  (from, to) = parse_ends(edit tokens, at, "crease")
+  Score { at, piece, from, to }
+}
+
 fn parse_crease(edit tokens: Tokens, at: Size) -> Crease {
   first = parse_edge(edit tokens)
   if not tokens.eat_keyword("to") { fail tokens.unexpected("'to'") }
@@ -204,13 +221,19 @@ fn parse_cutout(edit tokens: Tokens, at: Size) -> Feature {
 
 fn parse_slit(edit tokens: Tokens, at: Size) -> Feature {
   piece = parse_owner(edit tokens)
+  (from, to) = parse_ends(edit tokens, at, "slit")
+  Feature { at, piece, form: :slit(from, to) }
+}
+
+// Reads `{ from: [X, Y], to: [X, Y] }`.
+fn parse_ends(edit tokens: Tokens, at: Size, noun: Str) -> (Position, Position) {
   var ends = List.filled<Position?>(2, none)
   parse_properties(edit tokens, ["from", "to"], (inner, i) => {
     ends[i] = parse_position(edit inner)
   })
 
-  [some(from), some(to)] = ends else fail Fault { at, message: "this slit needs 'from' and 'to'" }
-  Feature { at, piece, form: :slit(from, to) }
+  [some(from), some(to)] = ends else fail Fault { at, message: "this {noun} needs 'from' and 'to'" }
+  (from, to)
 }
 
 // Reads `in PIECE`.

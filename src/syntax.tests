@@ -59,3 +59,17 @@ test "a bad cutout or slit is refused at the place that's wrong" {
 }
 
 expect refusal(`let slit = cutout slit in in { from: [in, from] to: [center, slit] }`) == "accepted"
+
+test "`crease in` starts a score, unless `in` is the start of an edge" {
+  expect parse(`crease in in.in { to: [1, 2] from: [3, 4] }`) is [:score(score)]
+    and score.piece.text == "in.in"
+
+  edge = each("in.top", "in . top", "in # a comment\n.top", "in.in.top", "inner.top")
+  expect parse("crease {edge} to a.top") is [:crease(_)]
+}
+
+test "a bad score is refused at the place that's wrong" {
+  expect refusal(`crease in { to: [1, 1] }`) == `10: expected a piece's name, but found '{'`
+  expect refusal(`crease in a { to: [1, 1] }`) == "0: this crease needs 'from' and 'to'"
+  expect refusal(`crease in a { round: 1 }`) == "14: 'round' isn't a property; there are from, to"
+}
