@@ -1,7 +1,6 @@
 // Follows cartons with cutouts and slits from their text to the SVG.
 import ./carton
-import ./fault { Fault }
-import ./testing
+import ./testing { paths, refusal }
 
 const card = `
   panel front { width: 60, height: 40 }
@@ -9,14 +8,6 @@ const card = `
   crease front.top to lid.bottom
 
   `
-
-// Returns each path in a group, as its `d` attribute.
-fn paths(svg: Str, group: Str) -> List<Text> {
-  rest = svg.cut_text("<g id=\"{group}\"").1 else panic("the group is there")
-  rest.cut_text("</g>").0
-    .lines()
-    .filter_map(line => { copy (try line.trim().strip_prefix("<path d=\"")).cut('"').0 })
-}
 
 fn length(svg: Str, group: Str) -> Text {
   var total = 0.0
@@ -35,11 +26,6 @@ fn length(svg: Str, group: Str) -> Text {
 fn lengths(source: Str) -> Text {
   svg = carton.draw(source)
   "cuts {length(svg, "cuts")}, creases {length(svg, "creases")}"
-}
-
-fn refusal(source: Str, settings: [Text] = []) -> Text {
-  _ = carton.draw(source, settings) catch Fault(fault) { return testing.summary(fault, source) }
-  "accepted"
 }
 
 test "a window, a notch and two slits" {

@@ -10,9 +10,14 @@ import ./shape { Shape }
 import ./step as steps { Step }
 import ./syntax { Side }
 
-// There's an outline for each of the design's pieces, a fold for each of its creases, and the
-// corners of each of its features.
-pub data Layout { outlines: List<List<Point>>, folds: List<Fold>, features: List<List<Point>> }
+// There's an outline for each of the design's pieces, a fold for each of its creases, a line for
+// each of its scores, and the corners of each of its features.
+pub data Layout {
+  outlines: List<List<Point>>,
+  folds: List<Fold>,
+  scores: List<Segment>,
+  features: List<List<Point>>,
+}
 
 // A piece is turned about its own origin, and then shifted.
 data Placement { turn: Turn, shift: Point }
@@ -145,11 +150,16 @@ pub fn unfold(design: Design, grid: Grid) -> Layout {
     outlines.push(placements[i].outline(piece, grid))
   }
 
+  scores = design.scores.map(score => {
+    line = Segment { from: shape.point_at(score.from, grid), to: shape.point_at(score.to, grid) }
+    placements[score.piece].segment(line)
+  })
+
   features = design.features.map(feature => {
     shape.feature_corners(feature.form, grid).map(corner => placements[feature.piece].point(corner))
   })
 
-  layout = Layout { outlines, folds, features }
+  layout = Layout { outlines, folds, scores, features }
   prove layout.follows(design, placements, grid)
   layout
 }

@@ -128,3 +128,15 @@ test "a cutout's corners are rounded as a piece's are" {
   expect feature_corners("top", cutout.replace("R", "1")).size == 66
   expect feature_corners("top", cutout.replace("R", "1").replace("3", "2")).size == 64
 }
+
+test "a score turns with its piece, just as a slit does" {
+  side = each("top", "left", "bottom", "right")
+  line = `in tab { from: [1 / 3, 0.5], to: [-1 / 7, 3.2] }`
+  source =
+    panel("wall", 4, 4) + panel("tab", 4, 2) + "crease wall.{side} to tab.bottom crease {line}"
+  design = designs.evaluate(syntax.parse(source))
+  grid = Grid.fitting(design)
+  Segment { from, to } = unfold(design, grid).scores[0]
+  expect [from, to].map(end => "{grid.mm(end.x)},{grid.mm(end.y)}")
+    == feature_corners(side, "slit {line}")
+}

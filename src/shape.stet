@@ -69,7 +69,7 @@ pub fn feature_corners(form: Form, grid: Grid) -> List<Point> {
   }
 }
 
-fn point_at(position: Position, grid: Grid) -> Point {
+pub fn point_at(position: Position, grid: Grid) -> Point {
   proved require position.fits(grid)
 
   Point { x: grid.steps(position.x), y: grid.steps(position.y) }

@@ -1,16 +1,18 @@
 // A carton laid flat, with no piece on top of another. Only a Sheet can be made into a Blank.
 import ./design { Design }
 import ./fault { Remark }
-import ./geometry { Fold }
+import ./geometry { Fold, Segment }
 import ./grid { Grid }
 import ./layout { Layout }
 import ./outline { Outline, lie_apart }
 import ./step as steps { Step }
 
-// Each list is in the design's order. The outlines are of whole pieces, before anything is cut out.
+// Each list is in the design's order. The outlines are of whole pieces, before anything is cut out,
+// and the scores are as declared, so they may run beyond their pieces.
 pub type Sheet {
   pub readonly outlines: List<Outline>,
   pub readonly folds: List<Fold>,
+  pub readonly scores: List<Segment>,
   pub readonly features: List<Outline>,
 }
   claim none_overlap(@outlines)
@@ -37,6 +39,7 @@ spec fn Sheet.layout(self) -> Layout {
   Layout {
     outlines: @outlines.map(outline => outline.corners),
     folds: @folds,
+    scores: @scores,
     features: @features.map(outline => outline.corners),
   }
 }
@@ -68,7 +71,7 @@ pub fn Sheet.new(design: Design, grid: Grid) -> Sheet {
 
   refuse_repeated_creases(design, unfolded.folds)
   features = unfolded.features.map(corners => Outline(corners))
-  Sheet { outlines, folds: unfolded.folds, features }
+  Sheet { outlines, folds: unfolded.folds, scores: unfolded.scores, features }
 }
 
 // A line that's scored twice may crack.

@@ -11,36 +11,42 @@ const margin_mm = 5
 // `low` and `high` are the page's bottom left and top right corners, in the drawing's steps.
 data Page { steps_per_mm: Integer, places: Size, low: Point, high: Point }
 
-fn Page.around(drawing: Drawing, grid: Grid) -> Page {
+fn Page.around(drawing: Drawing, grid: Grid, cut_grid: Grid) -> Page {
   var low = drawing.cuts[0].from, high = low
   for cut in drawing.cuts {
     low = low.lowest(cut.from).lowest(cut.to)
     high = high.highest(cut.from).highest(cut.to)
   }
 
-  // The drawing's steps can be far finer than any two of its points are close, so they aren't what
-  // decides the number of places.
   steps_per_mm = grid.steps(Fraction.whole(1)).mul(drawing.scale)
-  parts = steps_per_mm.div_rounded(least_gap(drawing), :floor) else panic("a gap isn't zero")
-
   margin = steps_per_mm.mul_int(margin_mm)
   diagonal = Point { x: margin, y: margin }
-  places = fraction.places_for(parts)
+  places = places_needed([drawing.cuts[..], drawing.creases[..]], steps_per_mm, cut_grid)
   Page { steps_per_mm, places, low: low.sub(diagonal), high: high.add(diagonal) }
 }
 
-// Returns one step of the carton's grid, or less if two of the drawing's coordinates are closer.
-fn least_gap(drawing: Drawing) -> Integer {
+// The drawing's steps can be far finer than any two of its points are close, so they aren't what
+// decides the number of places.
+fn places_needed(groups: [[Segment]], steps_per_mm: Integer, grid: Grid) -> Size {
+  grid_step = fraction.divide_exactly(steps_per_mm, grid.steps(Fraction.whole(1)))
+  gap = least_gap(groups, grid_step)
+  fraction.places_for(steps_per_mm.div_rounded(gap, :floor) else panic("a gap isn't zero"))
+}
+
+// Returns one step of a grid, or less if two of the lines' coordinates are closer.
+fn least_gap(groups: [[Segment]], grid_step: Integer) -> Integer {
   // If every point is on the grid, then none are closer.
-  if drawing.scale == Integer.from_int(1) { return drawing.scale }
+  if grid_step == Integer.from_int(1) { return grid_step }
 
   var xs = List<Integer>(), ys = List<Integer>()
-  for line in drawing.cuts + drawing.creases {
-    xs += [line.from.x, line.to.x]
-    ys += [line.from.y, line.to.y]
+  for lines in groups {
+    for line in lines {
+      xs += [line.from.x, line.to.x]
+      ys += [line.from.y, line.to.y]
+    }
   }
 
-  narrowed(narrowed(drawing.scale, xs), ys)
+  narrowed(narrowed(grid_step, xs), ys)
 }
 
 fn narrowed(take gap: Integer, take coordinates: List<Integer>) -> Integer {
@@ -72,8 +78,9 @@ fn Page.path(self, points: [Point]) -> Html {
 
 // The creases come first, since a machine has to score the board while the sheet still holds it.
 // So do the inner cuts. They meet no others, so a stroke that starts on one has only those.
-pub fn write(drawing: Drawing, grid: Grid) -> Text {
-  page = Page.around(drawing, grid)
+// `cut_grid` leaves out the scores, which mustn't change how the cuts are rounded.
+pub fn write(drawing: Drawing, grid: Grid, cut_grid: Grid) -> Text {
+  page = Page.around(drawing, grid, cut_grid)
   size = page.high.sub(page.low)
   (width, height) = (page.mm(size.x), page.mm(size.y))
   creases = drawing.creases.map(crease => page.path([crease.from, crease.to]))

@@ -1,5 +1,6 @@
 // Helpers that several modules' tests share.
 import scan
+import ./carton
 import ./fault { Fault }
 import ./geometry { Point, Segment }
 import ./outline { Outline }
@@ -13,6 +14,19 @@ pub fn summary(fault: Fault, source: Str) -> Text {
 fn place(source: Str, at: Size) -> Text {
   position = scan.position(source, at)
   "{position.line}:{position.column}"
+}
+
+pub fn refusal(source: Str, settings: [Text] = []) -> Text {
+  _ = carton.draw(source, settings) catch Fault(fault) { return summary(fault, source) }
+  "accepted"
+}
+
+// Returns each path in a group, as its `d` attribute.
+pub fn paths(svg: Str, group: Str) -> List<Text> {
+  rest = svg.cut_text("<g id=\"{group}\"").1 else panic("the group is there")
+  rest.cut_text("</g>").0
+    .lines()
+    .filter_map(line => { copy (try line.trim().strip_prefix("<path d=\"")).cut('"').0 })
 }
 
 pub fn segment(x1: Int, y1: Int, x2: Int, y2: Int) -> Segment {
