@@ -4,6 +4,7 @@ part proofs/blank
 import big { Integer }
 import ./bits { Loop }
 import ./border { Place }
+import ./clip { Clip }
 import ./design { Design }
 import ./fault { Remark }
 import ./fraction { Fraction }
@@ -14,12 +15,14 @@ import ./sheet { Sheet, none_repeat }
 import ./step as steps { Step }
 
 // Slanted lines may cross between the sheet's steps, so each of those is `scale` steps here.
-// `borders` has the lines around each piece's board, including its slits and its creases.
+// `borders` has the lines around each piece's board, including its slits and its folds.
+// `scores` has the part of each score that's on its piece.
 // `inner_points` has the ends of those lines that never lead to a piece's outline.
 pub type Blank {
   pub readonly scale: Integer,
   pub readonly borders: List<List<Segment>>,
   pub readonly folds: List<Fold>,
+  pub readonly scores: List<Segment>,
   pub readonly inner_points: Set<Point>,
 }
   claim @scale.value() > 0
@@ -48,14 +51,16 @@ pub fn Blank.new(design: Design, sheet: Sheet) -> Blank {
     every i in 0..design.features.size { spares_creases(i, design, sheet) }
   }
 
+  clips = clip_all(design, sheet)
   for i in 0..design.features.size { refuse_misplaced(i, design, sheet) }
 
   boards = carve_all(design, sheet)
-  scale = common_scale(boards)
+  scale = common_scale(boards, clips)
   Blank {
     scale,
     borders: all_borders(boards, sheet, scale),
     folds: scaled_folds(sheet, scale),
+    scores: clips.map(clip => clip.scaled(scale)),
     inner_points: Set.of(boards.flat_map(board => board.inner_points(scale))),
   }
 }
@@ -94,6 +99,12 @@ spec fn only_touches(outline: Outline, fold: Segment) -> Bool {
         and encloses(outline.corners, fold, b))
     }
   }
+}
+
+fn clip_all(design: Design, sheet: Sheet) -> List<Clip> {
+  var clips = List<Clip>()
+  for i in 0..design.scores.size { clips.push(Clip(i, design, sheet)) }
+  clips
 }
 
 fn carve_all(design: Design, sheet: Sheet) -> List<Board> {
@@ -189,8 +200,9 @@ fn carve(position: Size, owned: [Size], design: Design, sheet: Sheet) -> Board {
   fail piece.fault("{piece.title()} {outcome}", [note] + feature.uses)
 }
 
-// Returns the least number that makes every place on the boards' borders whole.
-fn common_scale(boards: [Board]) -> Integer {
+// Returns the least number that makes every place on the boards' borders whole, and the clips'
+// ends.
+fn common_scale(boards: [Board], clips: [Clip]) -> Integer {
   claim result.value() > 0
 
   var scale = Integer.from_int(1)
@@ -200,6 +212,12 @@ fn common_scale(boards: [Board]) -> Integer {
       for stretch in each_loop.stretches {
         scale = common_multiple(common_multiple(scale, stretch.from.x), stretch.from.y)
       }
+    }
+  }
+
+  for clip in clips {
+    for end in [clip.from(), clip.to()] {
+      scale = common_multiple(common_multiple(scale, end.x), end.y)
     }
   }
 

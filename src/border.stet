@@ -125,7 +125,7 @@ fn gaps_of(contact: Contact) -> List<Interval> {
   [Interval { start, end: start }, Interval { start: end, end }]
 }
 
-fn place_on(line: Segment, along: Fraction) -> Place {
+pub fn place_on(line: Segment, along: Fraction) -> Place {
   (top, bottom, heading) = (along.numerator, along.denominator, line.heading())
   Place {
     x: Fraction.ratio(line.from.x.mul(bottom).add(heading.x.mul(top)), bottom),

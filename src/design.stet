@@ -110,6 +110,12 @@ pub fn Crease.fault(self, message: Str, notes: [Remark]) -> Fault {
   Fault { at: @at, message, notes: notes + @uses }
 }
 
+// Returns a fault at the score, which `predicate` is said of. The notes point to whatever else is
+// involved.
+pub fn Score.fault(self, predicate: Str, notes: [Remark]) -> Fault {
+  Fault { at: @at, message: "this crease {predicate}", notes: @uses + notes }
+}
+
 pub fn Feature.noun(self) -> Str {
   if @form is :slit(_, _) { "slit" } else { "cutout" }
 }

@@ -5,10 +5,11 @@ import ./geometry { Fold, Point, Segment }
 import ./step as steps { Step }
 import ./track as straight { Track }
 
-// `scale` and `inner_points` are the blank's.
+// `creases` has those that join pieces. `scores`, `scale` and `inner_points` are the blank's.
 pub type Drawing {
   pub readonly cuts: List<Segment>,
   pub readonly creases: List<Fold>,
+  pub readonly scores: List<Segment>,
   pub readonly scale: Integer,
   pub readonly inner_points: Set<Point>,
 }
@@ -18,7 +19,9 @@ pub type Drawing {
   claim every step: Step { step.times_on(@cuts) <= 1 and step.times_on(@creases) <= 1 }
 
 pub fn Drawing.new(blank: Blank) -> Drawing {
-  claim result.creases == blank.folds and result.scale == blank.scale
+  claim result.creases == blank.folds
+    and result.scores == blank.scores
+    and result.scale == blank.scale
 
   // Every border that isn't a crease is cut, and nothing else is.
   claim every step: Step {
@@ -29,6 +32,7 @@ pub fn Drawing.new(blank: Blank) -> Drawing {
   Drawing {
     cuts: all_without(merge(all_edges(blank.borders)), blank.folds),
     creases: blank.folds,
+    scores: blank.scores,
     scale: blank.scale,
     inner_points: blank.inner_points,
   }

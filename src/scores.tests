@@ -1,6 +1,124 @@
 // Follows cartons with creases inside their pieces from their text to the SVG.
 import ./carton
-import ./testing { paths }
+import ./testing { paths, refusal }
+
+const card = `
+  panel front { width: 60, height: 40 }
+  flap lid { width: 60, height: 20, chamfer: 10 }
+  crease front.top to lid.bottom
+
+  `
+
+const hair = "0.000000000000000000001"
+
+fn crease(piece: Str, from: Str, to: Str) -> Text {
+  "crease in {piece} \{ from: [{from}], to: [{to}] }\n"
+}
+
+test "a gable's folds follow a setting, and come after the crease that joins it" {
+  source = `
+    param rise = 10
+    panel wall { width: 60, height: 40 }
+    panel gable { width: wall.width, height: rise }
+    crease in gable { from: [0, 0], to: [gable.width / 2, gable.height] }
+    crease in gable { to: [gable.width / 2, gable.height], from: [gable.width, 0] }
+    crease wall.top to gable.bottom
+    `
+  expect carton.draw(source, ["rise=25"]) == `
+    <svg xmlns="http://www.w3.org/2000/svg" width="70mm" height="75mm" viewBox="0 0 70 75">
+      <g id="creases" fill="none" stroke="#0000ff" stroke-width="0.25" stroke-dasharray="2 1">
+        <path d="M 65 30 L 5 30"/>
+        <path d="M 5 30 L 35 5"/>
+        <path d="M 65 30 L 35 5"/>
+      </g>
+      <g id="cuts" fill="none" stroke="#ff0000" stroke-width="0.25">
+        <path d="M 5 70 L 5 5 L 65 5 L 65 70 Z"/>
+      </g>
+    </svg>
+
+    `
+}
+
+test "a score turns with its piece, and stops at a taper or an edge" {
+  source = `
+    part lock(span) {
+      flap tab { width: span, height: 30, taper: [0, 15] }
+      crease in tab { from: [40, 0], to: [100, 60] }
+    }
+    panel front { width: 60, height: 40 }
+    use base = lock(front.width)
+    crease front.bottom to base.tab.bottom
+    crease in front { from: [10, 50], to: [10, -20] }
+    `
+  expect carton.draw(source) == `
+    <svg xmlns="http://www.w3.org/2000/svg" width="70mm" height="80mm" viewBox="0 0 70 80">
+      <g id="creases" fill="none" stroke="#0000ff" stroke-width="0.25" stroke-dasharray="2 1">
+        <path d="M 5 45 L 65 45"/>
+        <path d="M 25 45 L 11.666667 58.333333"/>
+        <path d="M 15 5 L 15 45"/>
+      </g>
+      <g id="cuts" fill="none" stroke="#ff0000" stroke-width="0.25">
+        <path d="M 65 75 L 20 75 L 5 45 L 5 5 L 65 5 Z"/>
+      </g>
+    </svg>
+
+    `
+}
+
+test "scores may cross or meet end to end, in pieces named `in` and `from`" {
+  source = `
+    panel in { width: 40, height: 20 }
+    flap from { width: 20, height: 10 }
+    crease in.right to from.bottom
+    cutout in in { center: [6, 10], width: 4, height: 4 }
+    crease in in { from: [10, 0], to: [20, 10] }
+    crease in from { from: [2, 4], to: [12, 4] }
+    crease in in { from: [30, 20], to: [20, 10] }
+    crease in in { from: [12, 5], to: [45, 5] }
+    `
+  expect carton.draw(source) == `
+    <svg xmlns="http://www.w3.org/2000/svg" width="60mm" height="30mm" viewBox="0 0 60 30">
+      <g id="creases" fill="none" stroke="#0000ff" stroke-width="0.25" stroke-dasharray="2 1">
+        <path d="M 45 25 L 45 5"/>
+        <path d="M 15 25 L 25 15"/>
+        <path d="M 49 7 L 49 17"/>
+        <path d="M 35 5 L 25 15"/>
+        <path d="M 17 20 L 45 20"/>
+      </g>
+      <g id="cuts" fill="none" stroke="#ff0000" stroke-width="0.25">
+        <path d="M 9 13 L 9 17 L 13 17 L 13 13 Z"/>
+        <path d="M 5 25 L 5 5 L 55 5 L 55 25 Z"/>
+      </g>
+    </svg>
+
+    `
+}
+
+expect refusal(card + crease("lid", "30, 10", "lid.width / 2, lid.height / 2"))
+  == "4:1 this crease has no length"
+
+test "a score has to reach inside its piece, and not just touch or follow the outline" {
+  (from, to) = each(
+    ("0, 20", "5, 15"),
+    ("-5, 5", "15, 25"),
+    ("10, 0", "20, 0"),
+    ("10, 0", "10, -20"),
+    ("55, -5", "65, 5"),
+    ("70, 5", "80, 5"),
+  )
+  expect refusal(card + crease("lid", from, to))
+    == "4:1 this crease never reaches inside flap 'lid'\n2:1 flap 'lid' is declared here"
+}
+
+test "a score has as many places as it takes to tell its ends apart" {
+  (from, to, path) = each(
+    ("-5, 10", "{hair}, 10", "M 5 55 L 5.000000000000000000001 55"),
+    ("1, -1", "2, 2", "M 6.333333 65 L 7 63"),
+    // This is in whole millimeters, but only clips the very tip of a corner.
+    ("-1, 1", "9999999, -9999998", "M 5 64.9999999 L 5.0000001 65"),
+  )
+  expect paths(carton.draw(card + crease("front", from, to)), "creases")[1] == path
+}
 
 test "however fine a score is, the rest of the page is rounded as it would be without it" {
   plain = `

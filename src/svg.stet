@@ -76,6 +76,15 @@ fn Page.path(self, points: [Point]) -> Html {
   "    <path d=\"{steps}\"/>\n"
 }
 
+// Scores may need more places than the rest of the page, which stays as it would be without them.
+fn Page.score_paths(self, drawing: Drawing, grid: Grid) -> List<Html> {
+  if drawing.scores.is_empty() { return [] }
+
+  groups: List<[Segment]> = [drawing.cuts[..], drawing.creases[..], drawing.scores[..]]
+  finer = Page { ..self, places: places_needed(groups, @steps_per_mm, grid) }
+  drawing.scores.map(score => finer.path([score.from, score.to]))
+}
+
 // The creases come first, since a machine has to score the board while the sheet still holds it.
 // So do the inner cuts. They meet no others, so a stroke that starts on one has only those.
 // `cut_grid` leaves out the scores, which mustn't change how the cuts are rounded.
@@ -84,6 +93,7 @@ pub fn write(drawing: Drawing, grid: Grid, cut_grid: Grid) -> Text {
   size = page.high.sub(page.low)
   (width, height) = (page.mm(size.x), page.mm(size.y))
   creases = drawing.creases.map(crease => page.path([crease.from, crease.to]))
+    + page.score_paths(drawing, grid)
   cuts = strokes(drawing.cuts)
     .sorted_by(points => not drawing.inner_points.has(points[0]))
     .map(points => page.path(points))
