@@ -13,6 +13,7 @@ import ./outline { Outline }
 import ./region { Region, encloses }
 import ./sheet { Sheet, none_repeat }
 import ./step as steps { Step }
+import ./track { Tracked }
 
 // Slanted lines may cross between the sheet's steps, so each of those is `scale` steps here.
 // `borders` has the lines around each piece's board, including its slits and its folds.
@@ -56,11 +57,14 @@ pub fn Blank.new(design: Design, sheet: Sheet) -> Blank {
 
   boards = carve_all(design, sheet)
   scale = common_scale(boards, clips)
+  scores = clips.map(clip => clip.scaled(scale))
+  refuse_repeated_scores(design, scores)
+
   Blank {
     scale,
     borders: all_borders(boards, sheet, scale),
     folds: scaled_folds(sheet, scale),
-    scores: clips.map(clip => clip.scaled(scale)),
+    scores,
     inner_points: Set.of(boards.flat_map(board => board.inner_points(scale))),
   }
 }
@@ -151,6 +155,17 @@ fn scaled_folds(sheet: Sheet, scale: Integer) -> List<Fold> {
 
   // allow(slow-guard): it's two comparisons for each crease.
   sheet.folds.map(fold => fold.scaled(scale))
+}
+
+// The scores have been trimmed, so it doesn't matter where they ran beyond their pieces.
+fn refuse_repeated_scores(design: Design, scores: [Segment]) {
+  lines = scores.map(score => Tracked(score))
+  for later, line in lines {
+    earlier = lines[..later].find_where(other => other.runs_along(line)) else continue
+    first = design.scores[earlier]
+    notes = [Remark { at: first.at, message: "that one is declared here" }] + first.uses
+    fail design.scores[later].fault("runs along another one", notes)
+  }
 }
 
 fn refuse_misplaced(position: Size, design: Design, sheet: Sheet) {

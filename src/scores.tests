@@ -136,3 +136,32 @@ test "however fine a score is, the rest of the page is rounded as it would be wi
   expect paths(after, "creases")[0] == paths(before, "creases")[0]
   expect paths(after, "cuts") == paths(before, "cuts")
 }
+
+const repeated = "5:1 this crease runs along another one\n4:1 that one is declared here"
+
+test "a score may not run along another, however short the stretch" {
+  first = crease("front", "0, 0", "30, 20")
+  (from, to) = each(
+    ("60, 40", "27, 18"),
+    ("30, 20", "0, 0"),
+    ("3, 2", "6, 4"),
+    ("-3, -2", "3 * {hair}, 2 * {hair}"),
+  )
+  expect refusal(card + first + crease("front", from, to)) == repeated
+  expect refusal(card + first + crease("front", "0, 0", "30, 20 + {hair}")) == "accepted"
+}
+
+test "scores in neighboring pieces may be one line, and stay two paths" {
+  source = card + crease("front", "30, 0", "30, 60") + crease("lid", "30, -40", "30, 20")
+  expect paths(carton.draw(source), "creases")[1..] == ["M 35 65 L 35 25", "M 35 25 L 35 5"]
+}
+
+test "an error points to the uses that its scores came from" {
+  line = crease("a", "0, y", "9, y")
+  source = "part p(y) \{\npanel a \{ width: 9, height: 9 }\n{line}}\nuse u = p"
+  use = "5:1 'u' is this use of part 'p'"
+  expect refusal(source + "(9)")
+    == "3:1 this crease never reaches inside panel 'u.a'\n{use}\n2:1 panel 'u.a' is declared here"
+  expect refusal(source + "(1)\n" + crease("u.a", "1, 1", "2, 1"))
+    == "6:1 this crease runs along another one\n3:1 that one is declared here\n{use}"
+}

@@ -118,3 +118,18 @@ pub fn Track.join(self, take segments: List<Segment>) -> List<Segment> {
 
   joined
 }
+
+// A segment with its track worked out, so that it's quick to compare with many others.
+pub type Tracked { track: Track, pub readonly segment: Segment }
+
+pub fn Tracked.new(line: Segment) -> Tracked {
+  segment = line.forward()
+  Tracked { track: Track.through(segment), segment }
+}
+
+// Whether the two have more than a single point in common, at any slope.
+pub fn Tracked.runs_along(self, other: Tracked) -> Bool {
+  @track == other.track
+    and @segment.from.is_before(other.segment.to)
+    and other.segment.from.is_before(@segment.to)
+}
