@@ -5,8 +5,8 @@ import big { Integer }
 import ./bits { Loop }
 import ./border { Place }
 import ./clip { Clip }
-import ./design { Design }
-import ./fault { Remark }
+import ./design { Design, Feature, Piece }
+import ./fault { Fault, Remark }
 import ./fraction { Fraction }
 import ./geometry { Fold, Point, Segment }
 import ./outline { Outline }
@@ -53,7 +53,7 @@ pub fn Blank.new(design: Design, sheet: Sheet) -> Blank {
   }
 
   clips = clip_all(design, sheet)
-  for i in 0..design.features.size { refuse_misplaced(i, design, sheet) }
+  for i in 0..design.features.size { refuse_misplaced(i, clips, design, sheet) }
 
   boards = carve_all(design, sheet)
   scale = common_scale(boards, clips)
@@ -168,7 +168,7 @@ fn refuse_repeated_scores(design: Design, scores: [Segment]) {
   }
 }
 
-fn refuse_misplaced(position: Size, design: Design, sheet: Sheet) {
+fn refuse_misplaced(position: Size, clips: [Clip], design: Design, sheet: Sheet) {
   claim if succeeds { spares_creases(position, design, sheet) }
 
   proof fraction.are_ordered()
@@ -177,15 +177,24 @@ fn refuse_misplaced(position: Size, design: Design, sheet: Sheet) {
   for i, crease in design.creases {
     if crease.first.piece != feature.piece and crease.second.piece != feature.piece { continue }
     contact = region.contact(sheet.folds[i]) else continue
-    if contact.interval.has_length() {
-      notes = [Remark { at: crease.at, message: "the crease is declared here" }] + crease.uses
-      fail feature.fault("would cut away part of a crease of {piece.title()}", notes)
+    if contact.interval.has_length() { fail spoiled_crease(feature, piece, crease.at, crease.uses) }
+  }
+
+  for i, score in design.scores {
+    if score.piece == feature.piece and clips[i].is_cut_by(region) {
+      fail spoiled_crease(feature, piece, score.at, score.uses)
     }
   }
 
   if outline.is_clear_of(sheet.outlines[feature.piece]) {
     fail feature.fault("never reaches inside {piece.title()}", piece.declaration())
   }
+}
+
+// `at` and `uses` are the crease's.
+fn spoiled_crease(feature: Feature, piece: Piece, at: Size, uses: [Remark]) -> Fault {
+  notes = [Remark { at, message: "the crease is declared here" }] + uses
+  feature.fault("would cut away part of a crease of {piece.title()}", notes)
 }
 
 // `owned` has the positions of the piece's features.

@@ -22,6 +22,12 @@ pub fn Clip.new(position: Size, design: Design, sheet: Sheet) -> Clip {
   Clip { line, inside: contact.interval }
 }
 
+// Whether the feature has more than one point of it.
+pub fn Clip.is_cut_by(self, feature: Region) -> Bool {
+  contact = feature.contact(@line) else return false
+  contact.interval.shared_with(@inside).has_length()
+}
+
 pub fn Clip.from(self) -> Place { border.place_on(@line, @inside.start) }
 
 pub fn Clip.to(self) -> Place { border.place_on(@line, @inside.end) }

@@ -77,6 +77,11 @@ pub fn Interval.meets(self, other: Interval) -> Bool {
   not @end.is_less_than(other.start) and not other.end.is_less_than(@start)
 }
 
+// If the two don't meet, the result ends before it starts.
+pub fn Interval.shared_with(self, other: Interval) -> Interval {
+  Interval { start: @start.greater(other.start), end: @end.lesser(other.end) }
+}
+
 // Returns none if no point of the line is in the region.
 pub fn Region.contact(self, line: Segment) -> Contact? {
   claim every along: Fraction {

@@ -165,3 +165,35 @@ test "an error points to the uses that its scores came from" {
   expect refusal(source + "(1)\n" + crease("u.a", "1, 1", "2, 1"))
     == "6:1 this crease runs along another one\n3:1 that one is declared here\n{use}"
 }
+
+test "a feature may not cover or run along any stretch of a score in its piece" {
+  score = crease("front", "10, 20", "99, 20")
+  (noun, properties) = each(
+    ("cutout", "center: [30, {each("20", "25", "15")}], width: 10, height: 10"),
+    ("cutout", "center: [60, 20], width: 10, height: 10, round: 5"),
+    ("cutout", "center: [30, 25 - {hair}], width: 10, height: 10, round: 5"),
+    ("slit", "from: [5, 20], to: [10 + {hair}, 20]"),
+    ("slit", "from: [60, 20], to: [0, 20]"),
+  )
+  feature = "{noun} in front \{ {properties} }\n"
+  message = "this {noun} would cut away part of a crease of panel 'front'"
+  expect refusal(card + score + feature) == "5:1 {message}\n4:1 the crease is declared here"
+  expect refusal(card + feature + score) == "4:1 {message}\n5:1 the crease is declared here"
+}
+
+test "a feature may touch or cross a score, and is cut as before" {
+  feature = each(
+    `cutout in front { center: [30, 5], width: 4, height: 4 }`,
+    `cutout in front { center: [35, 20], width: 10, height: 10, round: 5 }`,
+    `slit in front { from: [20, 20], to: [40, 23] }`,
+    `slit in lid { from: [30, 0], to: [30, 10] }`,
+  )
+  svg = carton.draw(card + crease("front", "30, 7", "30, 200") + feature)
+  expect paths(svg, "creases") == ["M 65 25 L 5 25", "M 35 58 L 35 25"]
+  expect paths(svg, "cuts") == paths(carton.draw(card + feature), "cuts")
+}
+
+test "a notch may cover the part of a score that's beyond the piece" {
+  notch = `cutout in front { center: [60, 25], width: 20, height: 10 }`
+  expect refusal(card + crease("front", "50, 10", "70, 30") + notch) == "accepted"
+}
