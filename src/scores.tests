@@ -94,6 +94,14 @@ test "scores may cross or meet end to end, in pieces named `in` and `from`" {
     `
 }
 
+test "a score stops at a rounded corner's straight cuts, and counts allowances" {
+  source = `allowance fold = 1 panel a { width: 19 allow fold, height: 20, round: 10 } `
+  svg = carton.draw(
+    source + crease("a", "0, 0", "a.width, 20") + crease("a", "9.51, 30", "9.51, 15")
+  )
+  expect paths(svg, "creases") == ["M 5 25 L 22.071 7.929", "M 14.51 5.024 L 14.51 10"]
+}
+
 expect refusal(card + crease("lid", "30, 10", "lid.width / 2, lid.height / 2"))
   == "4:1 this crease has no length"
 
