@@ -55,3 +55,22 @@ code=0
 test "$code" = 1
 grep -qF "comb.carton:1:1: error: panel 'comb' would fall into 993 bits" err
 test ! -e broken.svg
+
+# 10,000 creases fan out from a corner, and each leaves the top at a different fraction.
+awk 'BEGIN {
+  print "panel fan { width: 3000, height: 2000 }"
+  for (i = 1; i <= 10000; i++) print "crease in fan { from: [0, 0], to: [3000, " 2000 + i "] }"
+}' > fan.carton
+"$PROGRAM" fan.carton -o fan.svg
+test "$(grep -c '"M 5 2005 L [0-9.]* 5"' fan.svg)" = 10000
+grep -qF '"M 5 2005 L 862.142857 5"' fan.svg
+grep '<path' fan.svg | tail -n 1 | grep -qF '"M 5 2005 L 5 5 L 3005 5 L 3005 2005 Z"'
+
+# One more runs along the last of them.
+echo 'crease in fan { from: [2, 8], to: [1, 4] }' >> fan.carton
+code=0
+"$PROGRAM" fan.carton -o twice.svg 2> err || code=$?
+test "$code" = 1
+grep -qF 'fan.carton:10002:1: error: this crease runs along another one' err
+grep -qF 'fan.carton:10001:1: note: that one is declared here' err
+test ! -e twice.svg
