@@ -38,6 +38,15 @@ pub fn Blank.new(design: Design, sheet: Sheet) -> Blank {
       and every i, fold in sheet.folds { is_scaled(result.folds[i], fold, result.scale) }
   }
 
+  // Each score is the part of its line that's within its piece's outline, and runs the same way.
+  claim if succeeds {
+    result.scores.size == design.scores.size and every i, score in result.scores {
+      any clip: Clip {
+        clip.is_of(i, design, sheet) and clip.is_drawn_as(score, result.scale)
+      }
+    }
+  }
+
   // A piece that has no features keeps its whole outline.
   claim if succeeds {
     result.borders.size == design.pieces.size and every piece in 0..design.pieces.size {
@@ -105,7 +114,13 @@ spec fn only_touches(outline: Outline, fold: Segment) -> Bool {
   }
 }
 
+spec fn are_clips_of(clips: [Clip], design: Design, sheet: Sheet) -> Bool {
+  clips.size == design.scores.size and every i, clip in clips { clip.is_of(i, design, sheet) }
+}
+
 fn clip_all(design: Design, sheet: Sheet) -> List<Clip> {
+  claim if succeeds { are_clips_of(result, design, sheet) }
+
   var clips = List<Clip>()
   for i in 0..design.scores.size { clips.push(Clip(i, design, sheet)) }
   clips
@@ -249,6 +264,8 @@ fn common_scale(boards: [Board], clips: [Clip]) -> Integer {
 }
 
 fn common_multiple(scale: Integer, coordinate: Fraction) -> Integer {
+  claim if scale.value() > 0 { result.value() > 0 }
+
   scale.mul(Fraction.ratio(scale, coordinate.denominator).denominator)
 }
 

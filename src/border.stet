@@ -125,7 +125,15 @@ fn gaps_of(contact: Contact) -> List<Interval> {
   [Interval { start, end: start }, Interval { start: end, end }]
 }
 
+// Whether the number is this far along the way between two others.
+pub spec fn is_along(number: Fraction, from: Int, to: Int, along: Fraction) -> Bool {
+  number.is_ratio(from * along.bottom() + (to - from) * along.top(), along.bottom())
+}
+
 pub fn place_on(line: Segment, along: Fraction) -> Place {
+  claim is_along(result.x, line.from.x.value(), line.to.x.value(), along)
+  claim is_along(result.y, line.from.y.value(), line.to.y.value(), along)
+
   (top, bottom, heading) = (along.numerator, along.denominator, line.heading())
   Place {
     x: Fraction.ratio(line.from.x.mul(bottom).add(heading.x.mul(top)), bottom),

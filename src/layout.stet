@@ -67,18 +67,27 @@ spec fn is_hinge(
     and span == placements[edge.piece].moved(edge.span(design.pieces[edge.piece], grid))
 }
 
+// Whether each line is where its score's declared points are moved to, along with their piece.
+spec fn are_laid(lines: [Segment], design: Design, placements: [Placement], grid: Grid) -> Bool {
+  lines.size == design.scores.size and every i, score in design.scores {
+    score.piece < placements.size
+      and lines[i].span() == placements[score.piece].moved(score.span(grid))
+  }
+}
+
 spec fn Layout.follows(self, design: Design, placements: [Placement], grid: Grid) -> Bool {
   @outlines.size == design.pieces.size == placements.size
     and @folds.size == design.creases.size
     and (every i, piece in design.pieces { placements[i].lays(piece, @outlines[i], grid) })
+    and are_laid(@scores, design, placements, grid)
     and every i, crease in design.creases {
       is_hinge(@folds[i].span(), crease.first, design, placements, grid)
         and is_hinge(@folds[i].span().reversed(), crease.second, design, placements, grid)
     }
 }
 
-// Whether the pieces can be turned and shifted so that each lies in its outline, and each fold is
-// both of its crease's hinges.
+// Whether the pieces can be turned and shifted so that each lies in its outline, its scores go with
+// it, and each fold is both of its crease's hinges.
 pub spec fn Layout.is_of(self, design: Design, grid: Grid) -> Bool {
   any placements: List<Placement> { @follows(design, placements, grid) }
 }
@@ -150,11 +159,7 @@ pub fn unfold(design: Design, grid: Grid) -> Layout {
     outlines.push(placements[i].outline(piece, grid))
   }
 
-  scores = design.scores.map(score => {
-    line = Segment { from: shape.point_at(score.from, grid), to: shape.point_at(score.to, grid) }
-    placements[score.piece].segment(line)
-  })
-
+  scores = lay_scores(design, placements, grid)
   features = design.features.map(feature => {
     shape.feature_corners(feature.form, grid).map(corner => placements[feature.piece].point(corner))
   })
@@ -162,6 +167,16 @@ pub fn unfold(design: Design, grid: Grid) -> Layout {
   layout = Layout { outlines, folds, scores, features }
   prove layout.follows(design, placements, grid)
   layout
+}
+
+fn lay_scores(design: Design, placements: [Placement], grid: Grid) -> List<Segment> {
+  proved require design.fits(grid)
+  claim are_laid(result, design, placements, grid)
+
+  design.scores.map(score => {
+    line = Segment { from: shape.point_at(score.from, grid), to: shape.point_at(score.to, grid) }
+    placements[score.piece].segment(line)
+  })
 }
 
 fn place_pieces(design: Design, joints: [Joint]) -> List<Placement> {

@@ -39,6 +39,14 @@ pub spec fn Form.fits(self, grid: Grid) -> Bool {
 
 pub spec fn Position.fits(self, grid: Grid) -> Bool { grid.fits(@x) and grid.fits(@y) }
 
+pub spec fn Position.spot(self, grid: Grid) -> Spot {
+  Spot { x: grid.count(@x), y: grid.count(@y) }
+}
+
+pub spec fn Score.span(self, grid: Grid) -> Span {
+  Span { from: @from.spot(grid), to: @to.spot(grid) }
+}
+
 pub spec fn radius_fits(radius: Fraction, grid: Grid) -> Bool {
   grid.fits(radius) and arc.is_on_grid(grid.count(radius))
 }
