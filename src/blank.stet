@@ -28,6 +28,7 @@ pub type Blank {
 }
   claim @scale.value() > 0
   claim every step: Step { step.times_on(@folds) <= 1 }
+  claim every step: Step { step.times_on(@scores) <= 1 }
 
 // A piece with features is the loops around the one bit that's left of it.
 type Board = whole | carved(List<Loop>)
@@ -58,7 +59,9 @@ pub fn Blank.new(design: Design, sheet: Sheet) -> Blank {
 
   // Every crease is whole.
   claim if succeeds {
-    every i in 0..design.features.size { spares_creases(i, design, sheet) }
+    every i in 0..design.features.size {
+      spares_creases(i, design, sheet) and spares_scores(i, design, sheet)
+    }
   }
 
   clips = clip_all(design, sheet)
@@ -110,6 +113,29 @@ spec fn only_touches(outline: Outline, fold: Segment) -> Bool {
       not (a.is_below(b)
         and encloses(outline.corners, fold, a)
         and encloses(outline.corners, fold, b))
+    }
+  }
+}
+
+// Whether the feature has at most one point of each of its piece's scores, within that piece.
+spec fn spares_scores(position: Int, design: Design, sheet: Sheet) -> Bool {
+  feature = design.features.get(position) else return false
+  outline = sheet.features.get(position) else return false
+  piece = sheet.outlines.get(feature.piece) else return false
+  every i, score in design.scores {
+    score.piece != feature.piece
+      or (i < sheet.scores.size and only_touches_within(outline, sheet.scores[i], piece))
+  }
+}
+
+spec fn only_touches_within(outline: Outline, line: Segment, piece: Outline) -> Bool {
+  every a: Fraction {
+    every b: Fraction {
+      not (a.is_below(b)
+        and encloses(outline.corners, line, a)
+        and encloses(outline.corners, line, b)
+        and encloses(piece.corners, line, a)
+        and encloses(piece.corners, line, b))
     }
   }
 }
@@ -174,8 +200,14 @@ fn scaled_folds(sheet: Sheet, scale: Integer) -> List<Fold> {
 
 // The scores have been trimmed, so it doesn't matter where they ran beyond their pieces.
 fn refuse_repeated_scores(design: Design, scores: [Segment]) {
+  claim if succeeds {
+    every step: Step { step.times_on(scores) <= 1 }
+  }
+
   lines = scores.map(score => Tracked(score))
   for later, line in lines {
+    invariant every step: Step { step.times_on(scores[..later]) <= 1 }
+
     earlier = lines[..later].find_where(other => other.runs_along(line)) else continue
     first = design.scores[earlier]
     notes = [Remark { at: first.at, message: "that one is declared here" }] + first.uses
@@ -184,7 +216,9 @@ fn refuse_repeated_scores(design: Design, scores: [Segment]) {
 }
 
 fn refuse_misplaced(position: Size, clips: [Clip], design: Design, sheet: Sheet) {
+  proved require are_clips_of(clips, design, sheet)
   claim if succeeds { spares_creases(position, design, sheet) }
+  claim if succeeds { spares_scores(position, design, sheet) }
 
   proof fraction.are_ordered()
   (feature, outline) = (design.features[position], sheet.features[position])

@@ -51,8 +51,19 @@ pub fn Clip.new(position: Size, design: Design, sheet: Sheet) -> Clip {
   Clip { line, inside: contact.interval }
 }
 
+spec fn Clip.meets(self, feature: Region, along: Fraction) -> Bool {
+  @inside.has(along) and feature.holds(@line, along)
+}
+
 // Whether the feature has more than one point of it.
 pub fn Clip.is_cut_by(self, feature: Region) -> Bool {
+  claim every a: Fraction {
+    every b: Fraction {
+      if a.is_below(b) and @meets(feature, a) and @meets(feature, b) { result }
+    }
+  }
+
+  proof fraction.are_ordered()
   contact = feature.contact(@line) else return false
   contact.interval.shared_with(@inside).has_length()
 }

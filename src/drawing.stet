@@ -3,7 +3,7 @@ import big { Integer }
 import ./blank { Blank }
 import ./geometry { Fold, Point, Segment }
 import ./step as steps { Step }
-import ./track as straight { Track }
+import ./track as straight { Track, Tracked }
 
 // `creases` has those that join pieces. `scores`, `scale` and `inner_points` are the blank's.
 pub type Drawing {
@@ -15,8 +15,11 @@ pub type Drawing {
 }
   // No part of a crease is ever cut.
   claim every step: Step { not (step.is_on_any(@cuts) and step.is_on_any(@creases)) }
+  claim every step: Step { not (step.is_on_any(@cuts) and step.is_on_any(@scores)) }
   // Nothing is cut twice, or scored twice.
-  claim every step: Step { step.times_on(@cuts) <= 1 and step.times_on(@creases) <= 1 }
+  claim every step: Step {
+    step.times_on(@cuts) <= 1 and step.times_on(@creases) + step.times_on(@scores) <= 1
+  }
 
 pub fn Drawing.new(blank: Blank) -> Drawing {
   claim result.creases == blank.folds
@@ -29,8 +32,15 @@ pub fn Drawing.new(blank: Blank) -> Drawing {
       == (is_on_a_border(step, blank.borders) and not step.is_on_any(blank.folds))
   }
 
+  cuts = all_without(merge(all_edges(blank.borders)), blank.folds)
+
+  // A score is inside its piece and clear of the features, but tracing the borders isn't proved.
+  if any_run_along(cuts, blank.scores) or any_run_along(blank.folds, blank.scores) {
+    panic("no score runs along a border")
+  }
+
   Drawing {
-    cuts: all_without(merge(all_edges(blank.borders)), blank.folds),
+    cuts,
     creases: blank.folds,
     scores: blank.scores,
     scale: blank.scale,
@@ -40,6 +50,22 @@ pub fn Drawing.new(blank: Blank) -> Drawing {
 
 spec fn is_on_a_border(step: Step, borders: [List<Segment>]) -> Bool {
   any border in borders { step.is_on_any(border) }
+}
+
+fn any_run_along(lines: [Segment], scores: [Segment]) -> Bool {
+  claim every step: Step {
+    if step.is_on_any(lines) and step.is_on_any(scores) { result }
+  }
+
+  if scores.is_empty() { return false }
+
+  scored = scores.map(score => Tracked(score))
+  for line in lines {
+    tracked = Tracked(line)
+    if scored.any(score => score.runs_along(tracked)) { return true }
+  }
+
+  false
 }
 
 fn all_edges(borders: [List<Segment>]) -> List<Segment> {

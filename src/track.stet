@@ -121,14 +121,23 @@ pub fn Track.join(self, take segments: List<Segment>) -> List<Segment> {
 
 // A segment with its track worked out, so that it's quick to compare with many others.
 pub type Tracked { track: Track, pub readonly segment: Segment }
+  claim @track.carries(@segment)
 
 pub fn Tracked.new(line: Segment) -> Tracked {
+  claim every step: Step { step.is_on(result.segment) == step.is_on(line) }
+
   segment = line.forward()
   Tracked { track: Track.through(segment), segment }
 }
 
 // Whether the two have more than a single point in common, at any slope.
 pub fn Tracked.runs_along(self, other: Tracked) -> Bool {
+  claim every step: Step {
+    if step.is_on(@segment) and step.is_on(other.segment) { result }
+  } by {
+    share_no_step(step, @track, [@segment], other.track, [other.segment])
+  }
+
   @track == other.track
     and @segment.from.is_before(other.segment.to)
     and other.segment.from.is_before(@segment.to)
