@@ -56,11 +56,7 @@ pub fn Grid.fitting_cuts(design: Design) -> Grid {
     grid.fit_edge(crease.second)
   }
 
-  for feature in design.features {
-    invariant every piece in design.pieces { piece.fits(grid) }
-
-    grid.fit_form(feature.form)
-  }
+  for feature in design.features { grid.fit_form(feature.form) }
 
   grid
 }

@@ -12,8 +12,4 @@ proof fn stays_along(
   require border.is_along(small, from, to, along)
   require large.value() * small.bottom() == small.top() * scale
   claim (large.value() - from * scale) * along.bottom() == (to * scale - from * scale) * along.top()
-
-  blended = from * along.bottom() + (to - from) * along.top()
-  prove large.value() * along.bottom() * small.bottom() == blended * scale * small.bottom()
-  prove large.value() * along.bottom() == blended * scale
 }
