@@ -17,8 +17,8 @@ import ./track { Tracked }
 
 // Slanted lines may cross between the sheet's steps, so each of those is `scale` steps here.
 // `borders` has the lines around each piece's board, including its slits and its folds.
-// `scores` has the part of each score that's on its piece.
 // `inner_points` has the ends of those lines that never lead to a piece's outline.
+// `scores` has the part of each score that's on its piece.
 pub type Blank {
   pub readonly scale: Integer,
   pub readonly borders: List<List<Segment>>,
@@ -273,8 +273,7 @@ fn carve(position: Size, owned: [Size], design: Design, sheet: Sheet) -> Board {
   fail piece.fault("{piece.title()} {outcome}", [note] + feature.uses)
 }
 
-// Returns the least number that makes every place on the boards' borders whole, and the clips'
-// ends.
+// Returns the least number that makes every corner of a border, and end of a clip, whole.
 fn common_scale(boards: [Board], clips: [Clip]) -> Integer {
   claim result.value() > 0
 
