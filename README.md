@@ -35,6 +35,7 @@ and 3 if the drawing can't be written.
 | `allowance NAME = FORMULA` | Extra length for a fold, usually a formula in `thickness`. |
 | `panel NAME { … }`, `flap NAME { … }` | A wall or a tab, with the properties below. |
 | `crease EDGE to EDGE` | A fold that joins two pieces. |
+| `crease in PIECE { … }` | A fold inside one piece, as described below. |
 | `cutout in PIECE { … }`, `slit in PIECE { … }` | An opening or a single cut, as described below. |
 | `part NAME(A, B) { … }` | Declarations to reuse, of any kind but `param` and `part`. |
 | `use NAME = PART(1, 2)` | One copy of a part. Its pieces are called `NAME.piece`. |
@@ -80,6 +81,19 @@ cut only where another piece's board touches it. Openings and slits that meet no
 through each other, come first in `cuts`, while the sheet still holds the blank. The page fits
 what's left.
 
+## Creases inside a piece
+
+    # A diagonal fold for the carton above. It stops where it leaves the lid.
+    crease in top.lid { from: [0, 0], to: [100, 100] }
+
+This is one straight crease, at any slope. Its piece and its points are given as for a slit, and
+whatever lies beyond that outline is ignored. It joins no pieces, adds no allowance and moves
+nothing, so the cuts and the page are as they'd be without it. The source calls it a *score*.
+
+Each is one path in `creases`, which starts at the end nearer `from`. They follow the creases that
+join pieces, in the order declared, with a part's where it's used. They may cross or meet other
+creases, and two that meet end to end stay two paths.
+
 ## Faults
 
 A crease's two edges have to be exactly as long as each other, and pieces may touch but not overlap.
@@ -99,36 +113,44 @@ If the example is saved as box.carton, and `back` loses one `fold`, there's no d
       | ^
 
 Those two rules are judged on whole pieces, before anything is cut out. Then it's also a fault if:
-- A cutout or a slit covers or runs along a stretch of one of its piece's creases. It may touch one
-  at a point. The error gives it and the crease.
+- A cutout or a slit covers or runs along a stretch of one of its piece's creases, including one
+  inside it. It may touch one at a point. The error gives it and the crease.
 - It never reaches inside its piece's outline. The error gives it and the piece.
 - Together they leave a piece in several bits, or leave nothing of it. Board that's held only at a
   point counts as apart. The error gives the piece, and a cutout or a slit that borders the break.
+
+It's a fault if a crease inside a piece:
+- Has no length.
+- Never reaches inside its piece's outline. The error gives it and the piece.
+- Runs along another for a stretch inside their piece. The error gives both.
 
 ## What's proved, and what's tested
 
 The proofs start from the declarations that were read from the file, with their formulas worked out
 and their names looked up. That those are the ones you wrote is only tested. The proofs end at the
-two lists of lines, cuts and creases, that are handed to the SVG writer. They say what's true of any
+lists of lines, the cuts and creases, that are handed to the SVG writer. They say what's true of any
 carton that's drawn, and not that a good one always is, or that nothing crashes.
 
 **Proved:**
-- A crease's two edges pass their test exactly when they're equally long and have something left to
-  fold. An edge's length is its declared size and its allowances, less corners and insets.
-- The drawing has one line for each crease, of just that length. It lies on the outlines of the two
-  different pieces that the crease names, on the sides that it names, between its insets. That holds
-  for a crease that closes a loop too.
+- The edges that a crease joins pass their test exactly when they're equally long and have something
+  left to fold. An edge's length is its declared size and its allowances, less corners and insets.
+- The drawing has one line for each such crease, of just that length. It lies on the outlines of the
+  two different pieces that the crease names, on the sides that it names, between its insets. That
+  holds for a crease that closes a loop too.
+- The drawing has one line for each crease inside a piece, in order. Its two points are turned and
+  shifted with the piece. The line is all that lies between them and within the piece's outline, and
+  no more, and starts at the end nearer `from`.
 - The straight part of each side of a piece is an edge of its outline, at its declared size with its
   allowances. Those edges are only ever turned and shifted, all together.
 - No two pieces overlap: a straight line divides each pair of outlines.
-- The cuts are the borders of the pieces, at any slope, less the creases. So no part of a crease is
-  cut, the rest of every border is, and nothing else is.
+- The cuts are the borders of the pieces, at any slope, less the creases. So no part of a crease
+  that joins pieces is cut, the rest of every border is, and nothing else is.
 - The border of a piece with no cutout or slit is its whole outline. Any other piece's border is
   only tested, apart from one step: given a line and the cutouts near it, the parts that are kept
   are just those with board on their left.
-- No cutout or slit has more than one point of any of its piece's creases. Working out its corners,
-  and laying it on the sheet with its piece, are only tested.
-- No stretch is cut twice or scored twice.
+- No cutout or slit has more than one point of any of its piece's creases, including those
+  inside it. Working out its corners, and laying it on the sheet with its piece, are only tested.
+- No stretch is cut twice. None is scored by two creases that join pieces, or by two inside them.
 - Adding, subtracting, multiplying, dividing and comparing two numbers is exact, and no length is
   rounded when the pieces are laid out, however fine its fractions are.
 - A drawing is written only after the whole carton has been drawn without a fault.
@@ -136,7 +158,9 @@ carton that's drawn, and not that a good one always is, or that nothing crashes.
 **Checked on every run:** a division that has to be exact leaves no remainder, or the program stops.
 The proofs rely on that wherever a greatest common divisor is taken out. It also stops if the places
 where cutouts meet a line weren't sorted. And a piece with cutouts or slits is drawn only if its
-border is counted as one bit of board.
+border is counted as one bit of board. The program stops if a crease inside a piece would run along
+a cut or a crease that joins pieces. With that check, no crease of either kind is cut, and none is
+scored twice.
 
 **Only tested:**
 - Reading the file and `--set`, working out formulas, and expanding parts.
@@ -145,23 +169,28 @@ border is counted as one bit of board.
 - The slanted and rounded edges of an outline, that it has no other edges, and that it's convex.
 - Tracing the border that cutouts and slits leave, counting its bits, and that each reaches inside
   its piece.
+- That a crease inside a piece has some length and reaches inside it, and that it leaves the cuts
+  and the page as they were.
 - That a good carton is accepted, such as one whose pieces only touch, and that a loose piece isn't.
 - What errors say, and their lines and columns.
 - Writing the SVG: that each line is in the right group, joining cuts into paths, putting the inner
   ones first, the page, and turning lengths into decimals.
 
-Three models follow generated cartons from their text to the SVG or the error. src/model.tests draws
+Four models follow generated cartons from their text to the SVG or the error. src/model.tests draws
 rectangles on squared paper. src/shaped_model.tests adds tapers, chamfers, rounds, parts, loops and
 fractions of a millimeter. It checks the declarations that are named for an overlap, a mismatch, a
 loop that doesn't close and a repeated crease. src/feature_model.tests has cutouts without rounds,
-and level, upright and diagonal slits, with their faults and the order of the cuts. A fourth model,
-src/slanted_model.tests, checks one piece's border and bits at any slope.
+and level, upright and diagonal slits, with their faults and the order of the cuts.
+src/score_model.tests has creases at any slope inside a tapered flap, with their faults. A fifth
+model, src/slanted_model.tests, checks one piece's border and bits at any slope.
 
-The terms that the claims use are in src/measures.stet, src/step.stet, src/layout.stet and
-src/incidence.stet, and the lemmas are in src/proofs/.
+The terms that the claims use are in src/measures.stet, src/step.stet, src/layout.stet,
+src/incidence.stet and src/clip.stet, and the lemmas are in src/proofs/.
 
 Time grows with the square of the number of pieces: 1,000 take about half a second, and 4,000 take
 about 4 seconds if half of them are rounded, or 20 if all are. A panel with 900 round holes takes
 under a second, and one with 10,000 takes 10 seconds and 1.2 GB. Round cutouts that all overlap each
 other are slower: 100 take 3 seconds, and 300 take 27. Slanted lines that cross make every number
-longer, so 500 flaps that each have a different round notch in a taper take 400 MB.
+longer, so 500 flaps that each have a different round notch in a taper take 400 MB. A panel with
+10,000 creases inside it, all at different slopes, takes about a second. With 50,000, it takes 24
+seconds and 1.9 GB.
