@@ -132,43 +132,42 @@ lists of lines, the cuts and creases, that are handed to the SVG writer. They sa
 carton that's drawn, and not that a good one always is, or that nothing crashes.
 
 **Proved:**
-- The edges that a crease joins pass their test exactly when they're equally long and have something
-  left to fold. An edge's length is its declared size and its allowances, less corners and insets.
-- The drawing has one line for each such crease, of just that length. It lies on the outlines of the
-  two different pieces that the crease names, on the sides that it names, between its insets. That
-  holds for a crease that closes a loop too.
-- The drawing has one line for each crease inside a piece, in order. Its two points are turned and
-  shifted with the piece. The line is all that lies between them and within the piece's outline, and
-  no more, and starts at the end nearer `from`.
+- A crease's two edges count as matching just when they're equally long and have something left to
+  fold. An edge's length is its declared size and its allowances, less corners and insets.
+- The drawing has one line for each crease that joins pieces, of just that length. It lies on the
+  outlines of the two different pieces that the crease names, on the sides that it names, between
+  its insets. That holds for a crease that closes a loop too.
+- The drawing has one line for each crease inside a piece, in order. It's just the part of the
+  declared line that's within the piece's outline. It turns with the piece, and starts at the end
+  nearer `from`.
 - The straight part of each side of a piece is an edge of its outline, at its declared size with its
   allowances. Those edges are only ever turned and shifted, all together.
-- No two pieces overlap: a straight line divides each pair of outlines.
-- The cuts are the borders of the pieces, at any slope, less the creases. So no part of a crease
-  that joins pieces is cut, the rest of every border is, and nothing else is.
+- No two pieces' outlines overlap.
+- The cuts are the borders of the pieces, less the creases that join them. So no part of such a
+  crease is cut, the rest of every border is, and nothing else is.
 - The border of a piece with no cutout or slit is its whole outline. Any other piece's border is
-  only tested, apart from one step: given a line and the cutouts near it, the parts that are kept
-  are just those with board on their left.
-- No cutout or slit has more than one point of any of its piece's creases, including those
-  inside it. Working out its corners, and laying it on the sheet with its piece, are only tested.
-- No stretch is cut twice. None is scored by two creases that join pieces, or by two inside them.
-- Adding, subtracting, multiplying, dividing and comparing two numbers is exact, and no length is
-  rounded when the pieces are laid out, however fine its fractions are.
+  only tested, both its outer edge and its openings.
+- A cutout or a slit touches each of its piece's creases, of either kind, at one point at most.
+- No stretch is cut twice. No two creases of the same kind run along each other.
+- Adding, subtracting, multiplying, dividing and comparing two numbers is exact, and no declared
+  length is rounded when the pieces are laid out, however fine its fractions are.
 - A drawing is written only after the whole carton has been drawn without a fault.
 
-**Checked on every run:** a division that has to be exact leaves no remainder, or the program stops.
-The proofs rely on that wherever a greatest common divisor is taken out. It also stops if the places
-where cutouts meet a line weren't sorted. And a piece with cutouts or slits is drawn only if its
-border is counted as one bit of board. The program stops if a crease inside a piece would run along
-a cut or a crease that joins pieces. With that check, no crease of either kind is cut, and none is
-scored twice.
+**Checked on every run:**
+- A crease inside a piece never runs along a cut, or along a crease that joins pieces. The program
+  would stop with no drawing. With that check, no crease of either kind is cut or scored twice.
+- A piece with cutouts or slits is drawn only if it's counted as one bit of board.
+- The proofs rely on some divisions leaving no remainder, and on one list being sorted. The program
+  stops if that isn't so.
 
 **Only tested:**
 - Reading the file and `--set`, working out formulas, and expanding parts.
 - That no piece, crease, cutout, slit, allowance, corner or inset is lost on the way, and that each
   gets the pieces and sides that you named.
 - The slanted and rounded edges of an outline, that it has no other edges, and that it's convex.
-- Tracing the border that cutouts and slits leave, counting its bits, and that each reaches inside
-  its piece.
+- That the first panel lies upright.
+- That each cutout and slit has the size and place that you gave it, and reaches inside its piece.
+- That only what you cut out falls away: tracing the border that's left, and counting its bits.
 - That a crease inside a piece has some length and reaches inside it, and that it leaves the cuts
   and the page as they were.
 - That a good carton is accepted, such as one whose pieces only touch, and that a loose piece isn't.
