@@ -53,3 +53,77 @@ README.md or NOTES.md already names each of these gaps.
   standard output, and the program piped into itself.
 - Parts and parentheses at their limits and one deeper, 4,000 pieces, 2,000 slits along a curve, and
   10,000 creases in one panel.
+
+## 2027-01-07, at af28cb9
+
+A second look at the same code, where the review above didn't go. One new bug, which is very small
+and unlikely to spoil any board. The bug above is still there. I saw no good carton refused and no
+crash.
+
+### Bug: a crease inside a piece can be written exactly on a cut
+
+    panel a { width: 100 / 3, height: 20 }
+    crease in a { from: [33.333333, 0], to: [33.333333, 20] }
+
+**The right answer** is a drawing where the crease and the right edge have different numbers. The
+crease is inside the panel, if only by a third of a millionth of a millimeter, and NOTES.md says that
+the page is rounded "so that different points never look alike". With a slit at that x, the two are
+told apart. The ticket also says that a crease changes no cut, so the owner may prefer to reword
+NOTES.md.
+
+**The program** exits with 0, and writes the whole crease on the cut, at x = 38.333333:
+
+    <path d="M 38.333333 25 L 38.333333 5"/>
+    <path d="M 5 25 L 5 5 L 38.333333 5 L 38.333333 25 Z"/>
+
+A crease can also be written as far beyond the outline, against rule 8. In the same panel, one from
+`[0, 0]` to `[86.602540378, 50]` ends at x = 38.3333333333, and the edge is at 38.333333.
+
+### More on the bug above: a harmless slit can be blamed too
+
+    panel a { width: 100, height: 100 }
+    slit in a { from: [13, 47], to: [13, 60] }
+    cutout in a { center: [10, 50], width: 6, height: 6 }
+    slit in a { from: [10, 60], to: [88, 60] }
+    cutout in a { center: [80, 50], width: 10, height: 120 }
+    cutout in a { center: [88, 50], width: 10, height: 120 }
+
+The error should give line 5 or 6, since the panel is drawn without them. It says of line 2, which is
+62 mm from the break, "this slit borders the break".
+
+### For the owner to decide
+
+- **Creases inside one piece can multiply the memory that holes take.** README.md names this gap for
+  slanted lines, but its figures for holes and for creases don't show what they cost together. I
+  fanned 180 creases out through a panel's outline, clear of its round holes, with their far ends
+  given to 12 places. They take 14 MB alone. With them, 900 holes go from 113 MB to 1.1 GB, and 3,000
+  go from 374 MB and 3 seconds to 3.8 GB and 15 seconds. With ends to 3 places, 900 take 366 MB.
+- **Refusing a broken piece can take far longer than drawing it.** I tried a comb: one long slit,
+  with short slits that lead from it to round holes. Two overlapping cutouts, declared last, part the
+  panel beyond its end. That's refused in 2 seconds with 300 teeth, 12 with 600, and 104 with 1,500.
+  With one cutout in place of the two, 1,500 take a second. I doubt that a real carton has so many.
+
+### What I tried
+
+None of these scripts is committed.
+- **The order of the cuts,** in 29,335 drawings from 89,257 random cartons. They had turned and shaped
+  flaps, round cutouts, slits at any slope and fractions of a millimeter. The cuts that meet no
+  outline always came first. Shuffling the cutouts and slits, and repeating one, never changed
+  whether it drew, or the length of the cuts. Adding creases inside pieces changed no other byte.
+- **That older cartons keep their drawings.** All 89,257 gave the same drawing or error, byte for
+  byte, as the program did before this ticket, at 097f2e8.
+- **Who's blamed for a break,** in 60,000 panels with square-cornered cutouts and level or upright
+  slits, against a model on squared paper. The count of bits was always right. Seven blamed something
+  harmless, and all seven had slits. The four that I read were the bug above.
+- **Lines and columns,** in 3,000 copies of the tuck end with one word changed. Between the words
+  were tabs, form feeds, each kind of line ending and comments with non-ASCII text, and half had a
+  byte order mark. Each place in an error followed its word, and no drawing changed.
+- **Formulas:** 10,000 against exact fractions, with numbers around the limits of 32, 64 and 128 bits.
+- **Both examples,** at 1,500 sizes each. All drew but eight tuck ends, whose tucks were too narrow
+  for their corners.
+- **Files:** `--out` onto a pipe, a device, a folder, a dangling link and a file with a hard link, the
+  carton read from standard input and named by `--out`, names that aren't UTF-8, and 20 runs that
+  write one file at once.
+- **Large patterns:** a vent that runs off rounded corners, 3,000 holes of many sizes, a hinge of
+  3,250 slits, 200,000 values, 3,000 parts, and parts nested 1,000 deep with a wall in each. Each
+  took under 3 seconds, though the last two took about 800 MB.
