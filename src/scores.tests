@@ -145,6 +145,29 @@ test "however fine a score is, the rest of the page is rounded as it would be wi
   expect paths(after, "cuts") == paths(before, "cuts")
 }
 
+const third = `panel a { width: 100 / 3, height: 20 } `
+
+test "a score that's a hair from an edge isn't written on it" {
+  expect carton.draw(third + crease("a", "33.333333, 0", "33.333333, 20")) == `
+    <svg xmlns="http://www.w3.org/2000/svg" width="43.3333333mm" height="30mm" viewBox="0 0 43.3333333 30">
+      <g id="creases" fill="none" stroke="#0000ff" stroke-width="0.25" stroke-dasharray="2 1">
+        <path d="M 38.333333 25 L 38.333333 5"/>
+      </g>
+      <g id="cuts" fill="none" stroke="#ff0000" stroke-width="0.25">
+        <path d="M 5 25 L 5 5 L 38.3333333 5 L 38.3333333 25 Z"/>
+      </g>
+    </svg>
+
+    `
+}
+
+test "a score that stops at an edge isn't written beyond it" {
+  svg = carton.draw(third + crease("a", "0, 0", "86.602540378, 50"))
+  expect svg.contains(`width="43.3333333333mm" height="30mm" viewBox="0 0 43.3333333333 30"`)
+  expect paths(svg, "creases") == ["M 5 25 L 38.3333333333 5.7549910269"]
+  expect paths(svg, "cuts") == ["M 5 25 L 5 5 L 38.3333333333 5 L 38.3333333333 25 Z"]
+}
+
 const repeated = "5:1 this crease runs along another one\n4:1 that one is declared here"
 
 test "a score may not run along another, however short the stretch" {
