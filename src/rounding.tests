@@ -1,0 +1,137 @@
+// Reads the SVG back, and compares it with the exact drawing. The cartons have thirds and sevenths,
+// and lines that end at those or at decimals very near them.
+import random { Rng }
+import ./blank { Blank }
+import ./border { Place }
+import ./carton
+import ./design
+import ./drawing { Drawing }
+import ./fault { Fault }
+import ./fraction { Fraction }
+import ./geometry { Segment }
+import ./grid { Grid }
+import ./sheet { Sheet }
+import ./syntax
+import ./testing { paths }
+
+// All in millimeters from the top left corner of the page.
+type Line = (Place, Place)
+data Picture { creases: List<Line>, cuts: List<Line> }
+
+fn exact_picture(source: Str) -> Picture {
+  described = design.evaluate(syntax.parse(source))
+  grid = Grid.fitting(described)
+  exact = Drawing(Blank(described, Sheet(described, grid)))
+  (steps_per_mm, margin) = (grid.steps(Fraction.whole(1)).mul(exact.scale), Fraction.whole(5))
+
+  var low = exact.cuts[0].from, high = low
+  for cut in exact.cuts {
+    low = low.lowest(cut.from).lowest(cut.to)
+    high = high.highest(cut.from).highest(cut.to)
+  }
+
+  var lines = List<Line>()
+  groups: List<[Segment]> = [exact.cuts[..], exact.creases[..], exact.scores[..]]
+  for group in groups {
+    for line in group {
+      ends = [line.from, line.to][..].map(point => Place {
+        x: Fraction.ratio(point.x.sub(low.x), steps_per_mm).add(margin),
+        y: Fraction.ratio(high.y.sub(point.y), steps_per_mm).add(margin),
+      })
+
+      lines.push((ends[0], ends[1]))
+    }
+  }
+
+  Picture { creases: lines[exact.cuts.size..], cuts: lines[..exact.cuts.size] }
+}
+
+fn written_picture(svg: Str) -> Picture {
+  Picture { creases: written_lines(svg, "creases"), cuts: written_lines(svg, "cuts") }
+}
+
+fn written_lines(svg: Str, group: Str) -> List<Line> {
+  var lines = List<Line>()
+  for path in paths(svg, group) {
+    numbers = path.words().filter_map(word => Fraction.parse(word))
+    places = numbers.chunks(2).map(pair => Place { x: pair[0], y: pair[1] })
+    for i in 1..places.size { lines.push((places[i - 1], places[i])) }
+    if path.ends_with("Z") { lines.push((places[places.size - 1], places[0])) }
+  }
+
+  lines
+}
+
+// Returns the different numbers that it has along one axis, in order.
+fn Picture.levels(self, coordinate: fn(Place) -> Fraction) -> List<Fraction> {
+  var levels = (@creases + @cuts).flat_map(((from, to)) => [coordinate(from), coordinate(to)])
+  levels.sort_with((a, b) => a.is_less_than(b))
+  levels.dedup()
+  levels
+}
+
+// Gives each end by its rank along each axis, so two pictures agree unless an end has moved onto
+// another one, past it or off it.
+fn Picture.ranks(self, lines: [Line]) -> List<Text> {
+  (xs, ys) = (@levels(place => place.x), @levels(place => place.y))
+  lines
+    .map(((from, to)) => {
+      ends = [from, to][..].map(end => "{xs.find(end.x) else -1} {ys.find(end.y) else -1}")
+      ends.sorted().join(" to ")
+    })
+    .sorted()
+}
+
+fn expect_close(written: [Fraction], exact: [Fraction]) {
+  most = Fraction.parse("0.0000005") else panic("that's a number")
+  expect written.size == exact.size
+  for i, number in written {
+    expect not most.is_less_than(number.sub(exact[i]).greater(exact[i].sub(number)))
+  }
+}
+
+fn expect_faithful(source: Str) {
+  (written, exact) = (written_picture(carton.draw(source)), exact_picture(source))
+  expect written.ranks(written.creases) == exact.ranks(exact.creases)
+  expect written.ranks(written.cuts) == exact.ranks(exact.cuts)
+  expect_close(written.levels(place => place.x), exact.levels(place => place.x))
+  expect_close(written.levels(place => place.y), exact.levels(place => place.y))
+}
+
+// Returns some halves of top / bottom, or a decimal that's just to one side of that.
+fn random_number(edit rng: Rng, top: Int, bottom: Int) -> Text {
+  halves = rng.below(4) * top
+  if rng.below(2) == 0 { return "{halves} / {2 * bottom}" }
+
+  scale = Int(10).pow(4 + rng.below(9))
+  "{halves * scale / (2 * bottom) + rng.below(2)} / {scale}"
+}
+
+fn random_point(edit rng: Rng) -> Text {
+  "[{random_number(edit rng, 100, 3)}, {random_number(edit rng, 200, 7)}]"
+}
+
+fn is_drawn(source: Str) -> Bool {
+  _ = carton.draw(source) catch Fault(_) { return false }
+  true
+}
+
+test "rounding keeps different points apart and each point together, and barely moves any" (
+  seed: Int,
+) {
+  var rng = random.new(seed)
+  var source = `
+    panel a { width: 100 / 3, height: 200 / 7 }
+    flap b { width: 100 / 3, height: 200 / 7, taper: [50 / 3, 0] }
+    crease a.SIDE to b.bottom
+    `.replace("SIDE", ["top", "bottom"][rng.below(2)])
+  for _ in 0..8 {
+    (noun, piece) = (["crease", "crease", "slit"][rng.below(3)], ["a", "b"][rng.below(2)])
+    ends = "from: {random_point(edit rng)}, to: {random_point(edit rng)}"
+    longer = "{source}\n{noun} in {piece} \{ {ends} }"
+    if not is_drawn(longer) { continue }
+
+    source = longer
+    expect_faithful(source)
+  }
+}
