@@ -17,6 +17,8 @@
    creases are whole.
 8. In a drawing, each crease inside a piece is scored once, just where I put it, and never beyond
    that piece's outline.
+9. In a written drawing, different points never look alike, and one point always has the same
+   numbers.
 
 ## Other rules
 - Allowances are declared on a piece's width or height. A crease never adds length by itself.
@@ -47,6 +49,3 @@
   never hides a declaration. Of those, a form feed counts as a space, and the rest are refused.
 - Uses of parts may nest 1,000 deep, and a formula's parentheses and minus signs 999 deep.
 - The page has a margin of 5 mm, and lists the creases before the cuts.
-- The page's numbers are rounded to six places, or to more if the carton's sizes are finer or its
-  cuts end closer together, so that different points never look alike. Creases inside pieces never
-  add places to the rest of the page. If they're finer or end closer, only their own paths get more.

@@ -88,11 +88,22 @@ what's left.
 
 This is one straight crease, at any slope. Its piece and its points are given as for a slit, and
 whatever lies beyond that outline is ignored. It joins no pieces, adds no allowance and moves
-nothing, so the cuts and the page are as they'd be without it. The source calls it a *score*.
+nothing, though the page may need more places for it. The source calls it a *score*.
 
 Each is one path in `creases`, which starts at the end nearer `from`. They follow the creases that
 join pieces, in the order declared, with a part's where it's used. They may cross or meet other
 creases, and two that meet end to end stay two paths.
+
+## Rounding
+
+Nothing is rounded until the drawing is written. Then the whole page gets one number of places, less
+any trailing zeros. That's six, or more if the carton's sizes are finer or its lines end closer
+together, counting creases inside pieces. So different points never look alike, and one point always
+has the same numbers.
+
+Rounding shifts a point by at most half of the last place, across and up. That's never more than
+0.0000005 mm each way. A line that ends on a slanted one may be written a hair short of it or past
+it, since the ends of both can shift.
 
 ## Faults
 
@@ -168,12 +179,12 @@ carton that's drawn, and not that a good one always is, or that nothing crashes.
 - That the first panel lies upright.
 - That each cutout and slit has the size and place that you gave it, and reaches inside its piece.
 - That only what you cut out falls away: tracing the border that's left, and counting its bits.
-- That a crease inside a piece has some length and reaches inside it, and that it leaves the cuts
-  and the page as they were.
+- That a crease inside a piece has some length and reaches inside it, and that it moves no cut and
+  doesn't resize the page.
 - That a good carton is accepted, such as one whose pieces only touch, and that a loose piece isn't.
 - What errors say, and their lines and columns.
 - Writing the SVG: that each line is in the right group, joining cuts into paths, putting the inner
-  ones first, the page, and turning lengths into decimals.
+  ones first, the page, and turning lengths into decimals that keep different points apart.
 
 Four models follow generated cartons from their text to the SVG or the error. src/model.tests draws
 rectangles on squared paper. src/shaped_model.tests adds tapers, chamfers, rounds, parts, loops and
@@ -182,6 +193,7 @@ loop that doesn't close and a repeated crease. src/feature_model.tests has cutou
 and level, upright and diagonal slits, with their faults and the order of the cuts.
 src/score_model.tests has creases at any slope inside a tapered flap, with their faults. A fifth
 model, src/slanted_model.tests, checks one piece's border and bits at any slope.
+src/rounding.tests reads generated drawings back, and compares them with their exact lines.
 
 The terms that the claims use are in src/measures.stet, src/step.stet, src/layout.stet,
 src/incidence.stet and src/clip.stet, and the lemmas are in src/proofs/.

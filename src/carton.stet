@@ -15,5 +15,5 @@ pub fn draw(source: Str, settings: [Text] = []) -> Text {
 
   carton = design.evaluate(declarations)
   grid = Grid.fitting(carton)
-  svg.write(Drawing(Blank(carton, Sheet(carton, grid))), grid, Grid.fitting_cuts(carton))
+  svg.write(Drawing(Blank(carton, Sheet(carton, grid))), grid)
 }

@@ -25,19 +25,6 @@ pub spec fn Grid.fits(self, length: Fraction) -> Bool {
 pub fn Grid.fitting(design: Design) -> Grid {
   claim design.fits(result)
 
-  var grid = Grid.fitting_cuts(design)
-  for score in design.scores {
-    grid.fit_position(score.from)
-    grid.fit_position(score.to)
-  }
-
-  grid
-}
-
-// Returns the grid that the carton would have without its scores.
-pub fn Grid.fitting_cuts(design: Design) -> Grid {
-  claim design.cuts_fit(result)
-
   var grid = Grid {}
   for i, piece in design.pieces {
     invariant every done in design.pieces[..i] { done.fits(grid) }
@@ -57,6 +44,11 @@ pub fn Grid.fitting_cuts(design: Design) -> Grid {
   }
 
   for feature in design.features { grid.fit_form(feature.form) }
+
+  for score in design.scores {
+    grid.fit_position(score.from)
+    grid.fit_position(score.to)
+  }
 
   grid
 }

@@ -3,13 +3,10 @@
 part of design
 
 pub spec fn Design.fits(self, grid: Grid) -> Bool {
-  @cuts_fit(grid) and every score in @scores { score.from.fits(grid) and score.to.fits(grid) }
-}
-
-pub spec fn Design.cuts_fit(self, grid: Grid) -> Bool {
   (every piece in @pieces { piece.fits(grid) })
     and (every crease in @creases { crease.first.fits(grid) and crease.second.fits(grid) })
-    and every feature in @features { feature.form.fits(grid) }
+    and (every feature in @features { feature.form.fits(grid) })
+    and every score in @scores { score.from.fits(grid) and score.to.fits(grid) }
 }
 
 pub spec fn Piece.fits(self, grid: Grid) -> Bool {

@@ -11,7 +11,7 @@ const margin_mm = 5
 // `low` and `high` are the page's bottom left and top right corners, in the drawing's steps.
 data Page { steps_per_mm: Integer, places: Size, low: Point, high: Point }
 
-fn Page.around(drawing: Drawing, grid: Grid, cut_grid: Grid) -> Page {
+fn Page.around(drawing: Drawing, grid: Grid) -> Page {
   var low = drawing.cuts[0].from, high = low
   for cut in drawing.cuts {
     low = low.lowest(cut.from).lowest(cut.to)
@@ -21,15 +21,15 @@ fn Page.around(drawing: Drawing, grid: Grid, cut_grid: Grid) -> Page {
   steps_per_mm = grid.steps(Fraction.whole(1)).mul(drawing.scale)
   margin = steps_per_mm.mul_int(margin_mm)
   diagonal = Point { x: margin, y: margin }
-  places = places_needed([drawing.cuts[..], drawing.creases[..]], steps_per_mm, cut_grid)
+  places = places_needed(drawing, steps_per_mm)
   Page { steps_per_mm, places, low: low.sub(diagonal), high: high.add(diagonal) }
 }
 
 // The drawing's steps can be far finer than any two of its points are close, so they aren't what
 // decides the number of places.
-fn places_needed(groups: [[Segment]], steps_per_mm: Integer, grid: Grid) -> Size {
-  grid_step = fraction.divide_exactly(steps_per_mm, grid.steps(Fraction.whole(1)))
-  gap = least_gap(groups, grid_step)
+fn places_needed(drawing: Drawing, steps_per_mm: Integer) -> Size {
+  groups: List<[Segment]> = [drawing.cuts[..], drawing.creases[..], drawing.scores[..]]
+  gap = least_gap(groups, drawing.scale)
   fraction.places_for(steps_per_mm.div_rounded(gap, :floor) else panic("a gap isn't zero"))
 }
 
@@ -76,24 +76,14 @@ fn Page.path(self, points: [Point]) -> Html {
   "    <path d=\"{steps}\"/>\n"
 }
 
-// Scores may need more places than the rest of the page, which stays as it would be without them.
-fn Page.score_paths(self, drawing: Drawing, grid: Grid) -> List<Html> {
-  if drawing.scores.is_empty() { return [] }
-
-  groups: List<[Segment]> = [drawing.cuts[..], drawing.creases[..], drawing.scores[..]]
-  finer = Page { ..self, places: places_needed(groups, @steps_per_mm, grid) }
-  drawing.scores.map(score => finer.path([score.from, score.to]))
-}
-
 // The creases come first, since a machine has to score the board while the sheet still holds it.
 // So do the inner cuts. They meet no others, so a stroke that starts on one has only those.
-// `cut_grid` leaves out the scores, which mustn't change how the cuts are rounded.
-pub fn write(drawing: Drawing, grid: Grid, cut_grid: Grid) -> Text {
-  page = Page.around(drawing, grid, cut_grid)
+pub fn write(drawing: Drawing, grid: Grid) -> Text {
+  page = Page.around(drawing, grid)
   size = page.high.sub(page.low)
   (width, height) = (page.mm(size.x), page.mm(size.y))
   creases = drawing.creases.map(crease => page.path([crease.from, crease.to]))
-    + page.score_paths(drawing, grid)
+    + drawing.scores.map(score => page.path([score.from, score.to]))
   cuts = strokes(drawing.cuts)
     .sorted_by(points => not drawing.inner_points.has(points[0]))
     .map(points => page.path(points))
