@@ -173,6 +173,13 @@ test "a score that stops at an edge isn't written beyond it" {
   expect paths(svg, "cuts") == ["M 5 25 L 5 5 L 38.3333333333 5 L 38.3333333333 25 Z"]
 }
 
+test "a score that's a hair from a slanted cut isn't written on it" {
+  source = `panel a { width: 1000, height: 10 } slit in a { from: [0, 0], to: [900, 0.9] } `
+  svg = carton.draw(source + crease("a", "1, 10 / 9999", "2, 20 / 9999"))
+  expect paths(svg, "cuts")[0] == "M 5 15 L 905 14.1"
+  expect paths(svg, "creases") == ["M 6 14.9989999 L 7 14.9979998"]
+}
+
 const repeated = "5:1 this crease runs along another one\n4:1 that one is declared here"
 
 test "a score may not run along another, however short the stretch" {
