@@ -90,8 +90,26 @@ fn expect_close(written: [Fraction], exact: [Fraction]) {
   }
 }
 
+fn is_in_line(line: Line, place: Place) -> Bool {
+  (a, b) = line
+  b.x.sub(a.x).mul(place.y.sub(a.y)) == b.y.sub(a.y).mul(place.x.sub(a.x))
+}
+
+fn forward(line: Line) -> Line {
+  if line.1.is_before(line.0) { (line.1, line.0) } else { line }
+}
+
+fn share_a_stretch(first: Line, second: Line) -> Bool {
+  ((a, b), (c, d)) = (forward(first), forward(second))
+  is_in_line(first, c) and is_in_line(first, d) and a.is_before(d) and c.is_before(b)
+}
+
 fn expect_faithful(source: Str) {
   (written, exact) = (written_picture(carton.draw(source)), exact_picture(source))
+  for crease in written.creases {
+    expect not written.cuts.any(cut => share_a_stretch(crease, cut))
+  }
+
   expect written.ranks(written.creases) == exact.ranks(exact.creases)
   expect written.ranks(written.cuts) == exact.ranks(exact.cuts)
   expect_close(written.levels(place => place.x), exact.levels(place => place.x))
@@ -134,4 +152,25 @@ test "rounding keeps different points apart and each point together, and barely 
     source = longer
     expect_faithful(source)
   }
+}
+
+type Slope = Int where 1 <= it <= 9
+type Stop = Int where 1 <= it <= 20
+
+test "a crease that all but follows a slit or a taper is never written on it" (
+  slope: Slope,
+  start: Stop,
+  length: Stop,
+) {
+  (near, far) = (start, start + length)
+  exact = "{slope} / {each(10, 1000, 100_000)}"
+  nines = each(99, 9999, 999_999)
+  nearly = "{exact} * {nines + 1} / {nines}"
+  source = each(
+    `panel a { width: 9000, height: 9000 } slit in a { from: [0, 0], to: [1000 * EXACT, 1000] }`,
+    `panel a { width: 9000, height: 1000, taper: [1000 * EXACT, 0] }`,
+  ).replace("EXACT", exact)
+  expect_faithful(
+    "{source} crease in a \{ from: [{near} * {nearly}, {near}], to: [{far} * {nearly}, {far}] }"
+  )
 }
