@@ -1,9 +1,9 @@
 # Notes
 
 ## Open questions about the spec
-- **May a crease inside a piece run across a cutout, or along a slit?** No. The ticket doesn't list
-  that fault, but rules 1 and 7 say that no crease is cut and all are whole. So it's refused as for
-  any other crease, and the error gives both. To fold across a window, declare a crease on each side.
+- **Should the page get more places if a slanted crease would still be written on a cut?** Yes. The
+  ticket gives the number of places, but at that number both ends of a crease can be rounded onto a
+  slanted cut, against rule 1. Just those pages get more, and as few more as part the two.
 
 ## Rules that must always hold
 1. A crease never comes out as a cut, not even in part.
@@ -41,6 +41,8 @@
   is no fault if other cutouts remove all of it.
 - A crease that joins pieces is part of their outlines, so an opening or a slit that touches one
   isn't among the cuts that come first. Touching a crease inside a piece makes no difference.
+- A crease inside a piece may not cross a cutout or run along a slit. To fold across a window,
+  declare a crease on each side.
 - A crease inside a piece that only follows its outline, even along a crease there, never reaches
   inside it.
 - A piece can't read its own `width` or `height`, and a part can't read those of a piece outside it.

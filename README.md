@@ -99,7 +99,8 @@ creases, and two that meet end to end stay two paths.
 Nothing is rounded until the drawing is written. Then the whole page gets one number of places, less
 any trailing zeros. That's six, or more if the carton's sizes are finer or its lines end closer
 together, counting creases inside pieces. So different points never look alike, and one point always
-has the same numbers.
+has the same numbers. If a slanted crease would still be written along a cut, the page gets as many
+more places as it takes to part them.
 
 Rounding shifts a point by at most half of the last place, across and up. That's never more than
 0.0000005 mm each way. A line that ends on a slanted one may be written a hair short of it or past

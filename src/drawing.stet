@@ -52,7 +52,7 @@ spec fn is_on_a_border(step: Step, borders: [List<Segment>]) -> Bool {
   any border in borders { step.is_on_any(border) }
 }
 
-fn any_run_along(lines: [Segment], scores: [Segment]) -> Bool {
+pub fn any_run_along(lines: [Segment], scores: [Segment]) -> Bool {
   claim every step: Step {
     if step.is_on_any(lines) and step.is_on_any(scores) { result }
   }

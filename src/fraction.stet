@@ -152,10 +152,14 @@ pub fn decimal_text(numerator: Integer, denominator: Integer) -> Text {
 // Returns enough places to tell apart any two numbers that differ by 1 / `parts` or more.
 pub fn places_for(parts: Integer) -> Size { max(min_printed_places, parts.decimal().size) }
 
-pub fn rounded_text(numerator: Integer, denominator: Integer, places: Size) -> Text {
-  scaled = numerator.mul(Integer.from_int(10).pow(places)).div_rounded(denominator, :half_even)
+// Returns a quotient in units of its last place.
+pub fn rounded(numerator: Integer, denominator: Integer, places: Size) -> Integer {
+  numerator.mul(Integer.from_int(10).pow(places)).div_rounded(denominator, :half_even)
     else panic("a denominator isn't zero")
+}
 
+pub fn rounded_text(numerator: Integer, denominator: Integer, places: Size) -> Text {
+  scaled = rounded(numerator, denominator, places)
   var digits = scaled.abs().decimal().pad_start(places + 1, '0')
   digits.insert(digits.size - places, ".")
   while digits.ends_with("0") { _ = digits.pop() }

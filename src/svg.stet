@@ -1,7 +1,7 @@
 // Writes a drawing as an SVG file at full size, in millimeters.
 import big { Integer }
 import markup
-import ./drawing { Drawing }
+import ./drawing as drawings { Drawing }
 import ./fraction { Fraction }
 import ./geometry { Point, Segment }
 import ./grid { Grid }
@@ -22,7 +22,34 @@ fn Page.around(drawing: Drawing, grid: Grid) -> Page {
   margin = steps_per_mm.mul_int(margin_mm)
   diagonal = Point { x: margin, y: margin }
   places = places_needed(drawing, steps_per_mm)
-  Page { steps_per_mm, places, low: low.sub(diagonal), high: high.add(diagonal) }
+  var page = Page { steps_per_mm, places, low: low.sub(diagonal), high: high.add(diagonal) }
+
+  // This ends, since no score runs along a cut before they're rounded.
+  while page.rounds_a_score_onto_a_cut(drawing) { page.places += 1 }
+
+  page
+}
+
+// Different coordinates stay different, so that can only happen to two slanted lines.
+fn Page.rounds_a_score_onto_a_cut(self, drawing: Drawing) -> Bool {
+  scores = @rounded_slants(drawing.scores)
+  not scores.is_empty() and drawings.any_run_along(@rounded_slants(drawing.cuts), scores)
+}
+
+// Returns the slanted lines as they're written, in units of the last place.
+fn Page.rounded_slants(self, lines: [Segment]) -> List<Segment> {
+  lines.filter_map(line => {
+    if line.is_level_or_upright() { return none }
+    Segment { from: @rounded(line.from), to: @rounded(line.to) }
+  })
+}
+
+fn Page.rounded(self, point: Point) -> Point {
+  Point { x, y } = @offset(point)
+  Point {
+    x: fraction.rounded(x, @steps_per_mm, @places),
+    y: fraction.rounded(y, @steps_per_mm, @places),
+  }
 }
 
 // The drawing's steps can be far finer than any two of its points are close, so they aren't what
@@ -63,8 +90,13 @@ fn narrowed(take gap: Integer, take coordinates: List<Integer>) -> Integer {
 fn Page.mm(self, steps: Integer) -> Text { fraction.rounded_text(steps, @steps_per_mm, @places) }
 
 // SVG measures down from the top left corner.
+fn Page.offset(self, point: Point) -> Point {
+  Point { x: point.x.sub(@low.x), y: @high.y.sub(point.y) }
+}
+
 fn Page.coordinates(self, point: Point) -> Text {
-  "{@mm(point.x.sub(@low.x))} {@mm(@high.y.sub(point.y))}"
+  Point { x, y } = @offset(point)
+  "{@mm(x)} {@mm(y)}"
 }
 
 fn Page.path(self, points: [Point]) -> Html {
