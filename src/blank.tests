@@ -80,6 +80,23 @@ test "a piece has to stay in one bit, however little holds it" {
   expect outcome(card + window + slit("front", "0, 20", "60 - {hair}, 20")) == "accepted"
 }
 
+test "a window or a slit that only leads to a break isn't blamed for it" {
+  window = cutout("a", "10, 50", 6, 6)
+  harmless = each(
+    window + slit("a", "10, 50", "88, 50") + "\n",
+    slit("a", "13, 47", "13, 60") + window + slit("a", "10, 60", "88, 60"),
+  )
+  parting = cutout("a", "80, 50", 10, 120) + cutout("a", "88, 50", 10, 120)
+  expect outcome("panel a \{ width: 100, height: 100 }\n" + harmless + parting)
+    == "1:1 panel 'a' would fall into 2 bits\n5:1 this cutout borders the break"
+}
+
+test "a slit that only follows the edge of a break isn't blamed for it" {
+  parting = cutout("a", "80, 50", 10, 120) + cutout("a", "88, 50", 10, 120)
+  expect outcome("panel a \{ width: 100, height: 100 }\n" + slit("a", "75, 1", "75, 9") + parting)
+    == "1:1 panel 'a' would fall into 2 bits\n3:1 this cutout borders the break"
+}
+
 test "a bit that's only held by a crease is apart" {
   expect outcome(card + slit("lid", "15, 0", "20, 5") + slit("lid", "20, 5", "25, 0"))
     == "2:1 flap 'lid' would fall into 2 bits\n4:1 this slit borders the break"
