@@ -98,6 +98,11 @@ fn Feature.removes(self, triangle: Spot) -> Bool {
   not @is_slit and is_inside(triangle, @from, @to)
 }
 
+// Whether it's a cutout that has the spot, counting its edges.
+fn Feature.opens_at(self, spot: Spot) -> Bool {
+  not @is_slit and @from.0 <= spot.0 <= @to.0 and @from.1 <= spot.1 <= @to.1
+}
+
 fn Feature.covers(self, mark: Mark) -> Bool {
   if @is_slit { mark.is_on(@from, @to) } else { mark.sides[..].any(side => @removes(side)) }
 }
@@ -192,22 +197,53 @@ fn Paper.misplaced(self) -> Blame? {
   none
 }
 
-// Where some feature borders two bits, one of those gets the blame.
+// Returns the bits that the feature borders. A slit's are only those that it parts from another.
+fn Paper.bits_beside(self, feature: Feature, bits: Map<Spot, Int>) -> List<Int> {
+  var beside = Set<Int>()
+  for mark in @marks.filter(mark => feature.covers(mark)) {
+    sides = mark.sides[..].filter_map(side => bits.get(side))
+    if not feature.is_slit or (sides is [a, b] and a != b) { beside.extend(sides) }
+  }
+
+  beside.keys()
+}
+
+// Numbers each feature. Cutouts that overlap or touch within their piece have the same number.
+fn Paper.openings(self, piece: Int) -> List<Int> {
+  var joined = UnionFind.new()
+  for mark in @marks.filter(mark => mark.sides[..].any(side => @pieces[piece].has(side))) {
+    for end in mark.ends {
+      var first: Int? = none
+      for i, feature in @features {
+        if feature.piece != piece or not feature.opens_at(end) { continue }
+        if first is some(other) { _ = joined.union(other, i) } else { first = i }
+      }
+    }
+  }
+
+  List.filled_by(@features.size, i => Int(joined.find(i)))
+}
+
+// The blame goes to a slit with different bits on its sides, or a cutout whose opening borders two.
+// Where some feature borders two bits by itself, it's one of those.
 fn Paper.broken(self) -> Blame? {
   for piece in 0..@pieces.size {
     bits = @bits(piece)
     count = Set.of(bits.values()).size
     if count == 1 { continue }
 
-    var beside_one = List<Int>(), beside_several = List<Int>()
-    for i, feature in @features {
-      sides = @marks.filter(mark => feature.covers(mark)).flat_map(mark => copy mark.sides[..])
-      beside = Set.of(sides.filter_map(side => bits.get(side))).size
-      if feature.piece == piece and beside == 1 { beside_one.push(5 + i) }
-      if feature.piece == piece and beside > 1 { beside_several.push(5 + i) }
+    beside = @features.map(f => if f.piece == piece { @bits_beside(f, bits) } else { List<Int>() })
+    openings = @openings(piece)
+    var around = List.filled(@features.size, Set<Int>())
+    for i, own in beside { around[openings[i]].extend(own) }
+
+    var together = List<Int>(), alone = List<Int>()
+    for i, own in beside {
+      if not own.is_empty() and around[openings[i]].size > 1 { together.push(5 + i) }
+      if own.size > 1 { alone.push(5 + i) }
     }
 
-    seconds = if beside_several.is_empty() { beside_one } else { beside_several }
+    seconds = if alone.is_empty() { together } else { alone }
     return Blame { words: "would fall into {count} bits", first: piece, seconds }
   }
 
@@ -308,5 +344,27 @@ test "cutouts, slits and their faults are as they are on paper" (
     } else {
       paper.expect_drawn()
     }
+  }
+}
+
+// Chance would seldom give a break that no one feature spans, so this starts with one. It's between
+// the wall's creases, with a slit across it. Each new feature may be declared before any other.
+test "a break that's two cutouts wide is blamed as it is on paper" (seed: Int) {
+  var rng = random.new(seed), paper = Paper(0, 0)
+  for x in [12, 16] {
+    paper.features.push(Feature { piece: 0, is_slit: false, from: (x, -4), to: (x + 4, 20) })
+  }
+
+  level = 4 + 4 * rng.below(3)
+  paper.features.push(Feature { piece: 0, is_slit: true, from: (4, level), to: (28, level) })
+  for _ in 0..12 {
+    var longer = copy paper
+    feature = Feature.random(edit rng, paper.pieces, 0)
+    longer.features.insert(rng.below(paper.features.size + 1), feature)
+    if longer.misplaced() is not none { continue }
+
+    blame = longer.broken() else continue
+    longer.expect_refused(blame)
+    if blame.words == "would fall into 2 bits" { paper = longer }
   }
 }
