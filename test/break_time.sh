@@ -38,3 +38,11 @@ check() {
 
 check 'holes joined by slits' \
   'cutout(x, 60, 2, 2, 1); slit(x, 50, x, 60); if (x == 2400) slit(2, 50, 2410, 50)'
+check 'holes by themselves' 'cutout(x, 60, 2, 2, 1)'
+check 'holes that overlap in a chain' 'cutout(x, 60, 5, 5, 2.5)'
+check 'holes along a slot, which has cutouts buried in it' \
+  'cutout(x, 52, 2, 6, 1); cutout(x, 50, 5, 2, 0); if (x == 2400) cutout(1205, 50, 2410, 4, 0)'
+check 'holes buried in a window' \
+  'cutout(x, 50, 5, 5, 2.5); if (x == 2400) cutout(1205, 50, 2409, 20, 0)'
+check 'holes joined by slits to the break' \
+  'cutout(x, 60, 2, 2, 1); slit(x, 50, x, 60); if (x == 2400) slit(2, 50, 2458, 50)'
