@@ -19,6 +19,7 @@
    that piece's outline.
 9. In a written drawing, different points never look alike, and one point always has the same
    numbers.
+10. When a piece falls into bits, the error points to the break.
 
 ## Other rules
 - Allowances are declared on a piece's width or height. A crease never adds length by itself.

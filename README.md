@@ -129,7 +129,10 @@ Those two rules are judged on whole pieces, before anything is cut out. Then it'
   inside it. It may touch one at a point. The error gives it and the crease.
 - It never reaches inside its piece's outline. The error gives it and the piece.
 - Together they leave a piece in several bits, or leave nothing of it. Board that's held only at a
-  point counts as apart. The error gives the piece, and a cutout or a slit that borders the break.
+  point counts as apart. The error gives the piece. For several bits, it also gives a slit with
+  different bits on its two sides, or a cutout whose opening borders two bits. There, an opening is
+  the cutouts that overlap or touch within the piece, even through each other, but not through
+  slits.
 
 It's a fault if a crease inside a piece:
 - Has no length.
@@ -183,7 +186,7 @@ carton that's drawn, and not that a good one always is, or that nothing crashes.
 - That a crease inside a piece has some length and reaches inside it, and that it moves no cut and
   doesn't resize the page.
 - That a good carton is accepted, such as one whose pieces only touch, and that a loose piece isn't.
-- What errors say, and their lines and columns.
+- What errors say, and their lines and columns, including what is blamed for a break.
 - Writing the SVG: that each line is in the right group, joining cuts into paths, putting the inner
   ones first, the page, and turning lengths into decimals that keep different points apart.
 

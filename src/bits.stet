@@ -63,19 +63,21 @@ pub fn Loop.is_hole(self) -> Bool {
   false
 }
 
-// Returns the position of a feature that borders a break, given the loops of several bits. A
-// feature is on at most one of each bit's loops, so if it's on two loops, it's between two bits.
+// Returns the position of a slit that has different bits on its sides, or of a cutout whose opening
+// borders two bits, given the loops of several. A slit or an opening is on at most one of each
+// bit's loops, so if it's on two loops, it's between two bits.
 pub fn find_breaker(loops: [Loop], piece: Region, features: [Region]) -> Size {
-  sides = loops_beside(loops, features.size)
+  sides = loops_beside(loops, features)
   if sides.find_where(beside => beside.size > 1) is some(between) { return between }
 
-  // The break is several features wide, so cross it from one side, by those that border nothing.
+  // The break is several cutouts wide, so cross it from one side, by those that border nothing.
   for start, own in sides {
     if own.is_empty() { continue }
 
     var reached = Set<Size>(), waiting: List<Size> = [start]
     while waiting.pop() is some(here) {
       for next, beside in sides {
+        if features[next].is_slit() { continue }
         if not meet_within(piece, features[here], features[next]) { continue }
         if beside.is_empty() {
           if reached.add(next) { waiting.push(next) }
@@ -96,14 +98,21 @@ pub fn find_remover(piece: Region, features: [Region]) -> Size {
   }) else panic("a piece with no features is whole")
 }
 
-// Returns the loops that each feature borders. A slit with one loop on both sides parts nothing.
-fn loops_beside(loops: [Loop], feature_count: Size) -> List<List<Size>> {
-  var sides = List.filled(feature_count, List<Size>())
+// Returns the loops that each feature borders. A slit only counts where it has a different loop on
+// each side, so it has none or several.
+fn loops_beside(loops: [Loop], features: [Region]) -> List<List<Size>> {
+  var loop_of = Map<(Place, Place), Size>()
   for i, each_loop in loops {
-    walked = Set.of(each_loop.stretches.map(stretch => (stretch.from, stretch.to)))
+    for stretch in each_loop.stretches { loop_of[(stretch.from, stretch.to)] = i }
+  }
+
+  var sides = List.filled(features.size, List<Size>())
+  for i, each_loop in loops {
     for stretch in each_loop.stretches {
-      if walked.has((stretch.to, stretch.from)) { continue }
-      for feature in stretch.features { _ = sides[feature].push_unique(i) }
+      parts_loops = loop_of.get((stretch.to, stretch.from)) is some(facing) and facing != i
+      for feature in stretch.features {
+        if parts_loops or not features[feature].is_slit() { _ = sides[feature].push_unique(i) }
+      }
     }
   }
 
