@@ -71,19 +71,20 @@ pub fn find_breaker(loops: [Loop], piece: Region, features: [Region]) -> Size {
   if sides.find_where(beside => beside.size > 1) is some(between) { return between }
 
   // The break is several cutouts wide, so cross it from one side, by those that border nothing.
+  // Those that a search reaches in vain lead to just one loop, so no later search needs them.
+  var is_ruled_out = features.map(feature => feature.is_slit())
   for start, own in sides {
     if own.is_empty() { continue }
 
-    var reached = Set<Size>(), waiting: List<Size> = [start]
+    var waiting: List<Size> = [start]
     while waiting.pop() is some(here) {
       for next, beside in sides {
-        if features[next].is_slit() { continue }
+        if is_ruled_out[next] or beside == own { continue }
         if not meet_within(piece, features[here], features[next]) { continue }
-        if beside.is_empty() {
-          if reached.add(next) { waiting.push(next) }
-        } else if beside != own {
-          return start
-        }
+        if not beside.is_empty() { return start }
+
+        is_ruled_out[next] = true
+        waiting.push(next)
       }
     }
   }
