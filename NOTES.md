@@ -51,4 +51,7 @@
 - A line ends with LF, CR LF or a lone CR. A comment also ends at Unicode's other line breaks, so it
   never hides a declaration. Of those, a form feed counts as a space, and the rest are refused.
 - Uses of parts may nest 1,000 deep, and a formula's parentheses and minus signs 999 deep.
+- A use that passes the limit on declarations is refused before it's expanded, so that's the error
+  even if there's another fault inside it.
+- A number that's written out or set may have any number of digits, until a formula computes with it.
 - The page has a margin of 5 mm, and lists the creases before the cuts.

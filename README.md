@@ -139,6 +139,15 @@ It's a fault if a crease inside a piece:
 - Never reaches inside its piece's outline. The error gives it and the piece.
 - Runs along another for a stretch inside their piece. The error gives both.
 
+## Limits
+
+Passing either of these is a fault:
+- Parts may expand to 100,000 declarations in the whole carton. Each declaration in a part, including
+  a `use`, counts every time that the part is used. Those outside parts don't count. The error gives
+  the `use`, outside any part, that passes the limit.
+- Each sum, difference, product or quotient in a formula may have 1,000 digits in its numerator and
+  1,000 in its denominator, in lowest terms. The error gives its operator.
+
 ## What's proved, and what's tested
 
 The proofs start from the declarations that were read from the file, with their formulas worked out
@@ -176,7 +185,7 @@ carton that's drawn, and not that a good one always is, or that nothing crashes.
   stops if that isn't so.
 
 **Only tested:**
-- Reading the file and `--set`, working out formulas, and expanding parts.
+- Reading the file and `--set`, working out formulas, expanding parts, and the limits on both.
 - That no piece, crease, cutout, slit, allowance, corner or inset is lost on the way, and that each
   gets the pieces and sides that you named.
 - The slanted and rounded edges of an outline, that it has no other edges, and that it's convex.

@@ -137,8 +137,12 @@ data Member { at: Size, piece: KnownPiece? }
 // `position` is in the design's pieces. The sizes include allowances.
 data KnownPiece { position: Size, width: Fraction, height: Fraction }
 
-// `outer` has the values that were declared above the part.
-data Part { declaration: syntax.Part, outer: Frozen<Map<Text, Value>> }
+// How many declarations the parts may expand to, in the whole carton.
+const max_expansion = 100_000
+
+// `outer` has the values that were declared above the part. `expansion` is how many declarations
+// one use of it expands to, but the count stops once it has passed the limit.
+data Part { declaration: syntax.Part, outer: Frozen<Map<Text, Value>>, expansion: Int }
 
 // The file, or one use of a part. Values, members and parts have separate names, so a panel and a
 // parameter may both be called `lid`.
@@ -149,7 +153,12 @@ data Scope {
   prefix: Text = "",
 }
 
-data Builder { design: Design = Design {}, parts: Map<Text, Frozen<Part>> = Map() }
+// `expansion` adds up that of each use so far that's outside any part.
+data Builder {
+  design: Design = Design {},
+  parts: Map<Text, Frozen<Part>> = Map(),
+  expansion: Int = 0,
+}
 
 pub fn evaluate(declarations: [Declaration]) -> Design {
   var builder = Builder {}, scope = Scope {}
@@ -190,7 +199,29 @@ fn Builder.declare_part(edit self, declaration: syntax.Part, scope: Scope) {
     fail declared_twice(name, earlier.declaration.name.at)
   }
 
-  @parts[name.text] = Frozen.of(Part { declaration, outer: Frozen.of(scope.values) })
+  expansion = @expansion_of(declaration.body)
+  @parts[name.text] = Frozen.of(Part { declaration, outer: Frozen.of(scope.values), expansion })
+}
+
+// A use of a part that isn't above this one is a fault, but only if it's ever evaluated.
+fn Builder.expansion_of(self, body: [Declaration]) -> Int {
+  var count: Int = body.size
+  for declaration in body {
+    if declaration is :use(use) and @parts.get(use.part.text) is some(part) {
+      count += part.expansion
+    }
+  }
+
+  min(count, max_expansion + 1)
+}
+
+// This comes before the use is expanded, so that a runaway one is refused at once.
+fn Builder.count_expansion(edit self, use: syntax.Use, part: Part) {
+  @expansion += part.expansion
+  if @expansion > max_expansion {
+    limit = "the limit of {max_expansion.with_commas()} declarations"
+    fail Fault { at: use.at, message: "this use takes the carton's parts past {limit}" }
+  }
 }
 
 // A part can only use the parts above it, so it can never contain itself.
@@ -217,6 +248,8 @@ fn Builder.add_use(edit self, use: syntax.Use, edit scope: Scope) {
     inside: part,
     prefix: "{path}.",
   }
+
+  if scope.inside is none { @count_expansion(use, part) }
 
   (first_piece, first_crease) = (@design.pieces.size, @design.creases.size)
   (first_score, first_feature) = (@design.scores.size, @design.features.size)

@@ -1,13 +1,18 @@
 // The formulas that give sizes: how they're read, and what they come to.
+import big { Integer, Nat }
 import ./fault { Fault }
 import ./fraction { Fraction }
 import ./tokens { Name, Tokens }
 
-table Operator | symbol: Str {
-  add          | "+"
-  subtract     | "-"
-  multiply     | "*"
-  divide       | "/"
+// How long a numerator or a denominator may be, after each step of a formula.
+const max_digits = 1000
+const least_too_long = Nat.from_u64(10).pow(max_digits)
+
+table Operator | symbol: Str | outcome: Str {
+  add          | "+"         | "sum"
+  subtract     | "-"         | "difference"
+  multiply     | "*"         | "product"
+  divide       | "/"         | "quotient"
 }
 
 type Function = min | max
@@ -125,13 +130,22 @@ pub fn Expression.evaluate(self, value_of: fn(Reference) -> Fraction fails Fault
 }
 
 fn Step.apply(self, left: Fraction, right: Fraction) -> Fraction {
-  match @operator {
+  value = match @operator {
     :add => left.add(right)
     :subtract => left.sub(right)
     :multiply => left.mul(right)
     :divide => left.div(right) else fail Fault { at: @at, message: "this divides by zero" }
   }
+
+  if is_too_long(value.numerator) or is_too_long(value.denominator) {
+    limit = "the limit of {max_digits.with_commas()} digits in a numerator or a denominator"
+    fail Fault { at: @at, message: "this {@operator.outcome} passes {limit}" }
+  }
+
+  value
 }
+
+fn is_too_long(number: Integer) -> Bool { number.magnitude.compare(least_too_long) >= 0 }
 
 fn Function.apply(self, left: Fraction, right: Fraction) -> Fraction {
   match self {
