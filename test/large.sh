@@ -74,3 +74,27 @@ test "$code" = 1
 grep -qF 'fan.carton:10002:1: error: this crease runs along another one' err
 grep -qF 'fan.carton:10001:1: note: that one is declared here' err
 test ! -e twice.svg
+
+# Just 100,000 declarations from parts, with 32,768 flaps that are as deep as parts may nest. The
+# error has a note for each use around the first flap. It takes under a second, and 10 is the most.
+awk 'BEGIN {
+  print "part p1() { flap f { width: 1, height: 1 } }"
+  for (i = 2; i <= 16; i++) print "part p" i "() { use a = p" i - 1 "() use b = p" i - 1 "() }"
+  for (i = 17; i <= 1000; i++) print "part p" i "() { use a = p" i - 1 "() }"
+  print "part rest() {"
+  for (i = 0; i < 714; i++) print "let v" i " = 1"
+  print "}"
+  print "panel w { width: 1, height: 1 } use u = p1000() use r = rest()"
+}' > wide.carton
+code=0
+(ulimit -t 10; "$PROGRAM" wide.carton 2> err) || code=$?
+test "$code" = 1
+grep -qF 'wide.carton:1:13: error: no creases join flap' err
+test "$(grep -c 'is this use of part' err)" = 1000
+
+# One more is too many.
+echo 'use last = p1()' >> wide.carton
+code=0
+"$PROGRAM" wide.carton 2> err || code=$?
+test "$code" = 1
+grep -qF "wide.carton:1718:1: error: this use takes the carton's parts past the limit" err
