@@ -5,7 +5,7 @@ import big { Integer }
 import ./bits { Loop }
 import ./border { Place }
 import ./clip { Clip }
-import ./design { Design, Feature, Piece }
+import ./design { Design, Feature, Piece, Uses }
 import ./fault { Fault, Remark }
 import ./fraction { Fraction }
 import ./geometry { Fold, Point, Segment }
@@ -210,7 +210,7 @@ fn refuse_repeated_scores(design: Design, scores: [Segment]) {
 
     earlier = lines[..later].find_where(other => other.runs_along(line)) else continue
     first = design.scores[earlier]
-    notes = [Remark { at: first.at, message: "that one is declared here" }] + first.uses
+    notes = [Remark { at: first.at, message: "that one is declared here" }] + first.uses.notes()
     fail design.scores[later].fault("runs along another one", notes)
   }
 }
@@ -241,8 +241,8 @@ fn refuse_misplaced(position: Size, clips: [Clip], design: Design, sheet: Sheet)
 }
 
 // `at` and `uses` are the crease's.
-fn spoiled_crease(feature: Feature, piece: Piece, at: Size, uses: [Remark]) -> Fault {
-  notes = [Remark { at, message: "the crease is declared here" }] + uses
+fn spoiled_crease(feature: Feature, piece: Piece, at: Size, uses: Uses) -> Fault {
+  notes = [Remark { at, message: "the crease is declared here" }] + uses.notes()
   feature.fault("would cut away part of a crease of {piece.title()}", notes)
 }
 
@@ -270,7 +270,7 @@ fn carve(position: Size, owned: [Size], design: Design, sheet: Sheet) -> Board {
 
   (piece, feature) = (design.pieces[position], design.features[owned[blamed]])
   note = Remark { at: feature.at, message: "this {feature.noun()} {role}" }
-  fail piece.fault("{piece.title()} {outcome}", [note] + feature.uses)
+  fail piece.fault("{piece.title()} {outcome}", [note] + feature.uses.notes())
 }
 
 // Returns the least number that makes every corner of a border, and end of a clip, whole.

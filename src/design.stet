@@ -17,10 +17,24 @@ pub data Design {
   features: List<Feature> = [],
 }
 
-// `uses` points to the uses of parts that a declaration came from, innermost first.
+// The uses of parts that a declaration came from. All that come from one use share them, since
+// there may be a thousand.
+pub type Uses = outside | inside(note: Frozen<Remark>, outer: Frozen<Uses>)
+
+// Returns a note for each, innermost first.
+pub fn Uses.notes(self) -> List<Remark> {
+  var notes = List<Remark>(), rest = copy self
+  while rest is :inside(note, outer) {
+    notes.push(note.value)
+    rest = copy outer.value
+  }
+
+  notes
+}
+
 pub type Piece {
   pub readonly at: Size,
-  pub readonly uses: List<Remark>,
+  pub readonly uses: Uses,
   pub readonly kind: PieceKind,
   pub readonly name: Text,
   pub readonly width: Dimension,
@@ -42,7 +56,7 @@ pub type Allowance { pub readonly name: Text, pub readonly length: Fraction }
 pub type Trim { pub readonly style: TrimStyle, pub readonly size: Fraction }
   claim @size.top() > 0
 
-pub data Crease { at: Size, uses: List<Remark>, first: Edge, second: Edge }
+pub data Crease { at: Size, uses: Uses, first: Edge, second: Edge }
 
 // `piece` is a position in the design's pieces. `inset` starts with the left or the bottom end.
 pub type Edge {
@@ -53,10 +67,10 @@ pub type Edge {
   claim @inset.0.top() >= 0 and @inset.1.top() >= 0
 
 // A crease inside a piece. `piece` is a position in the design's pieces.
-pub data Score { at: Size, uses: List<Remark>, piece: Size, from: Position, to: Position }
+pub data Score { at: Size, uses: Uses, piece: Size, from: Position, to: Position }
 
 // A cutout or a slit. `piece` is a position in the design's pieces.
-pub data Feature { at: Size, uses: List<Remark>, piece: Size, form: Form }
+pub data Feature { at: Size, uses: Uses, piece: Size, form: Form }
 
 // `low` and `high` are a cutout's bottom left and top right corners, before they're rounded.
 pub type Form =
@@ -97,23 +111,23 @@ pub fn Piece.title(self) -> Text { "{@kind.name} '{@name}'" }
 
 // Returns the notes that point to the piece.
 pub fn Piece.declaration(self) -> List<Remark> {
-  [Remark { at: @at, message: "{@title()} is declared here" }] + @uses
+  [Remark { at: @at, message: "{@title()} is declared here" }] + @uses.notes()
 }
 
 // Returns a fault at the piece. The notes point to whatever else is involved.
 pub fn Piece.fault(self, message: Str, notes: [Remark]) -> Fault {
-  Fault { at: @at, message, notes: @uses + notes }
+  Fault { at: @at, message, notes: @uses.notes() + notes }
 }
 
 // Returns a fault at the crease. The notes point to whatever else is involved.
 pub fn Crease.fault(self, message: Str, notes: [Remark]) -> Fault {
-  Fault { at: @at, message, notes: notes + @uses }
+  Fault { at: @at, message, notes: notes + @uses.notes() }
 }
 
 // Returns a fault at the score, which `predicate` is said of. The notes point to whatever else is
 // involved.
 pub fn Score.fault(self, predicate: Str, notes: [Remark]) -> Fault {
-  Fault { at: @at, message: "this crease {predicate}", notes: @uses + notes }
+  Fault { at: @at, message: "this crease {predicate}", notes: @uses.notes() + notes }
 }
 
 pub fn Feature.noun(self) -> Str {
@@ -123,7 +137,7 @@ pub fn Feature.noun(self) -> Str {
 // Returns a fault at the feature, which `predicate` is said of. The notes point to whatever else is
 // involved.
 pub fn Feature.fault(self, predicate: Str, notes: [Remark]) -> Fault {
-  Fault { at: @at, message: "this {@noun()} {predicate}", notes: @uses + notes }
+  Fault { at: @at, message: "this {@noun()} {predicate}", notes: @uses.notes() + notes }
 }
 
 pub fn Design.edge_name(self, edge: Edge) -> Text { "{@pieces[edge.piece].name}.{edge.side.name}" }
@@ -131,8 +145,8 @@ pub fn Design.edge_name(self, edge: Edge) -> Text { "{@pieces[edge.piece].name}.
 type Value { at: Size, kind: ValueKind, number: Fraction }
   claim @kind is not :allowance or @number.top() >= 0
 
-// A piece, or else the name of a use, whose own pieces are listed under paths such as top.lid.
-data Member { at: Size, piece: KnownPiece? }
+// A piece, or else a use, which has members of its own.
+data Member { at: Size, piece: KnownPiece?, members: Map<Text, Member> = Map() }
 
 // `position` is in the design's pieces. The sizes include allowances.
 data KnownPiece { position: Size, width: Fraction, height: Fraction }
@@ -151,6 +165,7 @@ data Scope {
   members: Map<Text, Member> = Map(),
   inside: Frozen<Part>? = none,
   prefix: Text = "",
+  uses: Uses = :outside,
 }
 
 // `expansion` adds up that of each use so far that's outside any part.
@@ -247,22 +262,16 @@ fn Builder.add_use(edit self, use: syntax.Use, edit scope: Scope) {
     values: scope.arguments(use, part.declaration),
     inside: part,
     prefix: "{path}.",
+    uses: :inside(Frozen.of(note), Frozen.of(scope.uses)),
   }
 
   if scope.inside is none { @count_expansion(use, part) }
-
-  (first_piece, first_crease) = (@design.pieces.size, @design.creases.size)
-  (first_score, first_feature) = (@design.scores.size, @design.features.size)
 
   @add_all(part.declaration.body, edit inner) catch fault {
     fail Fault { ..fault, notes: fault.notes + [note] }
   }
 
-  for edit piece in @design.pieces[first_piece..] { piece.uses.push(note) }
-  for edit crease in @design.creases[first_crease..] { crease.uses.push(note) }
-  for edit score in @design.scores[first_score..] { score.uses.push(note) }
-  for edit feature in @design.features[first_feature..] { feature.uses.push(note) }
-  for name, member in inner.members { scope.members["{use.name.text}.{name}"] = member }
+  scope.members[use.name.text].members = inner.members
 }
 
 fn Scope.arguments(self, use: syntax.Use, part: syntax.Part) -> Map<Text, Value> {
@@ -328,11 +337,18 @@ fn Scope.value(self, name: Name) -> Value {
 }
 
 fn Scope.find_piece(self, name: Name) -> KnownPiece {
-  member = @members.get(name.text) else fail undeclared(name, "panel or flap")
+  member = find_member(@members, name.text) else fail undeclared(name, "panel or flap")
   member.piece else fail Fault {
     at: name.at,
     message: "'{name.text}' is a use of a part, so name one of its panels or flaps too",
   }
+}
+
+// Follows a path such as top.lid.
+fn find_member(members: Map<Text, Member>, path: Str) -> read Member? {
+  (first, rest) = path.cut('.')
+  member = try members.get(first)
+  if rest is some(inner) { find_member(member.members, inner) } else { member }
 }
 
 fn Scope.number(self, formula: Formula) -> Fraction {
@@ -396,7 +412,7 @@ fn Scope.piece(self, piece: syntax.Piece) -> Piece {
     has_shoulder(top_right, up, grid)
   }
 
-  Piece { at: piece.at, uses: [], kind: piece.kind, name, width, height, top_left, top_right }
+  Piece { at: piece.at, uses: @uses, kind: piece.kind, name, width, height, top_left, top_right }
 }
 
 // Returns how much the two corners take off the top edge.
@@ -462,7 +478,7 @@ fn Scope.allowance(self, name: Name) -> Allowance {
 }
 
 fn Scope.crease(self, crease: syntax.Crease) -> Crease {
-  Crease { at: crease.at, uses: [], first: @edge(crease.first), second: @edge(crease.second) }
+  Crease { at: crease.at, uses: @uses, first: @edge(crease.first), second: @edge(crease.second) }
 }
 
 fn Scope.edge(self, edge: syntax.Edge) -> Edge {
@@ -482,7 +498,7 @@ fn Scope.score(self, score: syntax.Score) -> Score {
     fail Fault { at: score.at, message: "this crease has no length" }
   }
 
-  Score { at: score.at, uses: [], piece, from, to }
+  Score { at: score.at, uses: @uses, piece, from, to }
 }
 
 fn Scope.feature(self, feature: syntax.Feature) -> Feature {
@@ -496,7 +512,7 @@ fn Scope.feature(self, feature: syntax.Feature) -> Feature {
     fail Fault { at: feature.at, message: "this slit has no length" }
   }
 
-  Feature { at: feature.at, uses: [], piece, form }
+  Feature { at: feature.at, uses: @uses, piece, form }
 }
 
 fn Scope.cutout(self, cutout: syntax.Cutout) -> Form {

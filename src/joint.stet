@@ -110,5 +110,5 @@ fn explain(edge: Edge, design: Design, grid: Grid) -> List<Remark> {
 
   length = straight.length().sub(inset)
   message = "{design.edge_name(edge)} is {grid.mm(length)} mm: {sum}"
-  [Remark { at: piece.at, message }] + piece.uses
+  [Remark { at: piece.at, message }] + piece.uses.notes()
 }

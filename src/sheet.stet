@@ -92,7 +92,7 @@ fn refuse_repeated_creases(design: Design, folds: [Fold]) {
 
     earlier = folds[..later].find_where(other => other.runs_along(fold)) else continue
     first = design.creases[earlier]
-    notes = [Remark { at: first.at, message: "that one is declared here" }] + first.uses
+    notes = [Remark { at: first.at, message: "that one is declared here" }] + first.uses.notes()
     fail design.creases[later].fault("this crease runs along another one", notes)
   }
 }
