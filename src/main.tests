@@ -68,6 +68,14 @@ test "a byte order mark doesn't count as a column" with scenarios {
   })
 }
 
+test "an error gives the code of a no-break space" with scenarios {
+  with_carton("panel a \{\u{a0}width: 10, height: 10 }\n", () => {
+    stderr = "box:1:10: error: expected a property or '}', but found '\u{a0}' (U+00A0)\n"
+      + "  | panel a \{\u{a0}width: 10, height: 10 }\n  |          ^\n"
+    expect run_command("box") == CommandResult { exit_code: 1, stderr }
+  })
+}
+
 test "a mismatch stops the drawing, and names both declarations" with scenarios {
   stderr = `
     box:5:1: error: this crease joins edges of different lengths, 40.5 mm and 40 mm
