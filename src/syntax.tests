@@ -73,3 +73,41 @@ test "a bad score is refused at the place that's wrong" {
   expect refusal(`crease in a { to: [1, 1] }`) == "0: this crease needs 'from' and 'to'"
   expect refusal(`crease in a { round: 1 }`) == "14: 'round' isn't a property; there are from, to"
 }
+
+// It has every kind of declaration, with a space between any two tokens.
+const spaced_out = `
+  param p = - 1 let q = ( p + 2 ) * min ( 3 , a . width ) allowance r = 1 / 2
+  part s ( t , u ) { flap f { width : t allow r + r , height : u , taper : [ 1 , 2 ] } }
+  use v = s ( 1 , 2 ) panel a { width : 1 height : 1 } crease a . top inset 1 to v . f . bottom
+  crease in a { from : [ 0 , 0 ] to : [ 1 , 1 ] } slit in v . f { from : [ 0 , 0 ] to : [ 1 , 1 ] }
+  cutout in a { center : [ 0 , 0 ] width : 1 height : 1 }
+  `
+
+// Returns the number after "U+", if it's written with four or more capital digits.
+fn code_in(message: Str) -> Int? {
+  digits = (try message.cut_text(" (U+").1).trim_suffix(")")
+  if digits.size < 4 or digits != digits.upper_ascii() { return none }
+  Int(try digits.parse_digits(16))
+}
+
+fn expect_code_anywhere(character: Char) {
+  for at, byte in spaced_out.bytes {
+    if not byte.is_space() { continue }
+
+    message = refusal("{spaced_out[..at]} {character}{spaced_out[at..]}")
+    expect message.starts_with("{at + 1}: expected ") and code_in(message) == Int(character)
+  }
+}
+
+test "spaces, dashes and line breaks that aren't ASCII are refused with their codes" {
+  expect refusal(spaced_out) == "accepted"
+  for character in "\u{80}\u{85}\u{a0}\u{200b}\u{2013}\u{2028}\u{2029}\u{feff}\u{10ffff}".chars {
+    expect_code_anywhere(character)
+  }
+}
+
+test "any character that isn't ASCII is refused with its code" (character: Char) {
+  if Int(character) > 127 { expect_code_anywhere(character) }
+}
+
+expect refusal("let a = \u{7f}") == "8: expected a number or a name, but found '\u{7f}'"
