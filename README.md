@@ -139,6 +139,9 @@ It's a fault if a crease inside a piece:
 - Never reaches inside its piece's outline. The error gives it and the piece.
 - Runs along another for a stretch inside their piece. The error gives both.
 
+If a character that isn't ASCII is found where something else was expected, the error also gives its
+code, as in `U+00A0` for a no-break space.
+
 ## Limits
 
 Passing either of these is a fault:

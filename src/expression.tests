@@ -28,7 +28,7 @@ test "a bad formula is refused at the place that's wrong" {
   expect outcome("2 * 3mm") == "4: '3mm' isn't a number such as 12 or 0.45"
   expect outcome("1 +") == "3: expected a number or a name, but found the end of the file"
   expect outcome("1 + panel") == "4: expected a number or a name, but found the keyword 'panel'"
-  expect outcome("1 + é") == "4: expected a number or a name, but found 'é'"
+  expect outcome("1 + é") == "4: expected a number or a name, but found 'é' (U+00E9)"
   expect outcome("(1 two") == "3: expected ')', but found 'two'"
   expect outcome("sin(1)") == "0: 'sin' isn't a function; there are min and max"
   expect outcome("lid.top") == "4: 'top' isn't a piece's size; there are width and height"

@@ -3,15 +3,15 @@ import ./carton
 import ./fault { Fault }
 
 // Every line break that Unicode has. Editors agree on the usual ones, and differ on the rest.
-table Ending   | text: Str  | is_usual: Bool {
-  lf           | "\n"       | true
-  cr_lf        | "\r\n"     | true
-  cr           | "\r"       | true
-  form_feed    | "\u{c}"    | false
-  vertical_tab | "\u{b}"    | false
-  next_line    | "\u{85}"   | false
-  line         | "\u{2028}" | false
-  paragraph    | "\u{2029}" | false
+table Ending   | text: Str  | is_usual: Bool | code: Str {
+  lf           | "\n"       | true           | ""
+  cr_lf        | "\r\n"     | true           | ""
+  cr           | "\r"       | true           | ""
+  form_feed    | "\u{c}"    | false          | ""
+  vertical_tab | "\u{b}"    | false          | ""
+  next_line    | "\u{85}"   | false          | " (U+0085)"
+  line         | "\u{2028}" | false          | " (U+2028)"
+  paragraph    | "\u{2029}" | false          | " (U+2029)"
 }
 
 // Most of these lines could be lost without a fault, which would leave another carton.
@@ -74,7 +74,7 @@ test "no line break lets a comment hide the next line" (comment: Text?) {
   is_accepted = ending.is_usual or ending is :form_feed
   drawing = carton.draw(source) catch Fault(fault) {
     expect not is_accepted and fault.at == start.size
-    expect fault.message.ends_with("but found an unusual line break")
+    expect fault.message.ends_with("but found an unusual line break{ending.code}")
     return
   }
 

@@ -95,9 +95,15 @@ pub fn Tokens.unexpected(edit self, wanted: Str) -> Fault {
     none => "the end of the file"
     some(_) if keywords.has(word) => "the keyword '{word}'"
     some(_) if not word.is_empty() => "'{word}'"
-    some(character) if is_line_break(character) => "an unusual line break"
-    some(character) => "'{character}'"
+    some(character) if is_line_break(character) => "an unusual line break{code_of(character)}"
+    some(character) => "'{character}'{code_of(character)}"
   }
 
   Fault { at, message: "expected {wanted}, but found {found}" }
+}
+
+// A character that isn't ASCII may be invisible, or look like one that is.
+fn code_of(character: Char) -> Text {
+  code = Int(character)
+  if code < 128 { "" } else { " (U+{code.hex(4).upper_ascii()})" }
 }
