@@ -140,7 +140,7 @@ It's a fault if a crease inside a piece:
 - Runs along another for a stretch inside their piece. The error gives both.
 
 If a character that isn't ASCII is found where something else was expected, the error also gives its
-code, as in `U+00A0` for a no-break space.
+code, as in `U+00A0` for a no-break space. If one cuts a word short, a note gives its place and code.
 
 ## Limits
 

@@ -58,7 +58,14 @@ pub data Formula { at: Size, expression: Expression }
 
 pub fn parse(source: Str) -> List<Declaration> {
   var tokens = Tokens.new(source), declarations = List<Declaration>()
-  while not tokens.is_at_end() { declarations.push(parse_top_level(edit tokens)) }
+  while not tokens.is_at_end() {
+    declaration = parse_top_level(edit tokens) catch fault {
+      fail tokens.with_stray_character(fault)
+    }
+
+    declarations.push(declaration)
+  }
+
   declarations
 }
 

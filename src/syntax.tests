@@ -1,3 +1,5 @@
+import ./fault { Remark }
+
 fn refusal(source: Str) -> Text {
   _ = parse(source) catch fault { return "{fault.at}: {fault.message}" }
   "accepted"
@@ -85,18 +87,30 @@ const spaced_out = `
 
 // Returns the number after "U+", if it's written with four or more capital digits.
 fn code_in(message: Str) -> Int? {
-  digits = (try message.cut_text(" (U+").1).trim_suffix(")")
+  digits = (try message.cut_text(" (U+").1).cut(')').0
   if digits.size < 4 or digits != digits.upper_ascii() { return none }
   Int(try digits.parse_digits(16))
 }
 
-fn expect_code_anywhere(character: Char) {
-  for at, byte in spaced_out.bytes {
-    if not byte.is_space() { continue }
+// Returns the error and its notes.
+fn remarks(source: Str) -> List<Remark> {
+  _ = parse(source) catch fault { return fault.remarks() }
+  []
+}
 
-    message = refusal("{spaced_out[..at]} {character}{spaced_out[at..]}")
-    expect message.starts_with("{at + 1}: expected ") and code_in(message) == Int(character)
+fn expect_code_anywhere(character: Char) {
+  for at in 0..=spaced_out.size {
+    source = "{spaced_out[..at]}{character}{spaced_out[at..]}"
+    expect remarks(source).filter(remark => remark.at == at) is [remark]
+      and code_in(remark.message) == Int(character)
   }
+}
+
+test "a character that cuts a word short is given in a note" {
+  expect remarks("let a = b.wid\u{200b}th") == [
+    Remark { at: 10, message: "'wid' isn't a piece's size; there are width and height" },
+    Remark { at: 13, message: "'\u{200b}' (U+200B) isn't allowed here" },
+  ]
 }
 
 test "spaces, dashes and line breaks that aren't ASCII are refused with their codes" {

@@ -1,6 +1,6 @@
 // Reads the words and punctuation of a carton's file. Line breaks count as spaces.
 import scan
-import ./fault { Fault }
+import ./fault { Fault, Remark }
 
 const word_bytes = ascii_set_where(c => c is 'a'..='z' | 'A'..='Z' | '0'..='9' | '_')
 const number_bytes = ascii_set_where(c => c is 'a'..='z' | 'A'..='Z' | '0'..='9' | '_' | '.')
@@ -95,15 +95,29 @@ pub fn Tokens.unexpected(edit self, wanted: Str) -> Fault {
     none => "the end of the file"
     some(_) if keywords.has(word) => "the keyword '{word}'"
     some(_) if not word.is_empty() => "'{word}'"
-    some(character) if is_line_break(character) => "an unusual line break{code_of(character)}"
-    some(character) => "'{character}'{code_of(character)}"
+    some(character) => describe(character)
   }
 
   Fault { at, message: "expected {wanted}, but found {found}" }
 }
 
-// A character that isn't ASCII may be invisible, or look like one that is.
-fn code_of(character: Char) -> Text {
-  code = Int(character)
-  if code < 128 { "" } else { " (U+{code.hex(4).upper_ascii()})" }
+// A character that isn't ASCII can cut a word or a path short, and then the fault is only about
+// what came before it. So this adds a note, if reading stopped at one.
+pub fn Tokens.with_stray_character(edit self, fault: Fault) -> Fault {
+  if @offset() == fault.at { @scanner.skip_while(word_bytes) }
+
+  at = @offset()
+  character = @scanner.peek() else return fault
+  if is_ascii(character) or at == fault.at { return fault }
+
+  note = Remark { at, message: "{describe(character)} isn't allowed here" }
+  Fault { ..fault, notes: fault.notes + [note] }
+}
+
+fn is_ascii(character: Char) -> Bool { Int(character) < 128 }
+
+// A character that isn't ASCII may be invisible, or look like one that is, so it gets its code too.
+fn describe(character: Char) -> Text {
+  shown = if is_line_break(character) { "an unusual line break" } else { "'{character}'" }
+  if is_ascii(character) { shown } else { "{shown} (U+{Int(character).hex(4).upper_ascii()})" }
 }
