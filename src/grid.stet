@@ -45,7 +45,15 @@ pub fn Grid.fitting(design: Design) -> Grid {
 
   for feature in design.features { grid.fit_form(feature.form) }
 
-  for score in design.scores {
+  for i, score in design.scores {
+    invariant every piece in design.pieces { piece.fits(grid) }
+    invariant every crease in design.creases {
+      crease.first.fits(grid) and crease.second.fits(grid)
+    }
+
+    invariant every feature in design.features { feature.form.fits(grid) }
+    invariant every done in design.scores[..i] { done.from.fits(grid) and done.to.fits(grid) }
+
     grid.fit_position(score.from)
     grid.fit_position(score.to)
   }
