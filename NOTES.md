@@ -4,6 +4,9 @@
 - **Should the page get more places if a slanted crease would still be written on a cut?** Yes. The
   ticket gives the number of places, but at that number both ends of a crease can be rounded onto a
   slanted cut, against rule 1. Just those pages get more, and as few more as part the two.
+- **Should the carton's common denominator have a limit too?** It has none, since the ticket gives
+  none. So a short file whose sizes have hundreds of different, very long denominators is within both
+  limits, and can still take minutes and gigabytes. README.md has figures.
 
 ## Rules that must always hold
 1. A crease never comes out as a cut, not even in part.

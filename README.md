@@ -140,14 +140,15 @@ It's a fault if a crease inside a piece:
 - Runs along another for a stretch inside their piece. The error gives both.
 
 If a character that isn't ASCII is found where something else was expected, the error also gives its
-code, as in `U+00A0` for a no-break space. If one cuts a word short, a note gives its place and code.
+code, as in `U+00A0` for a no-break space. If one cuts a word short, a note gives its place and
+code.
 
 ## Limits
 
 Passing either of these is a fault:
-- Parts may expand to 100,000 declarations in the whole carton. Each declaration in a part, including
-  a `use`, counts every time that the part is used. Those outside parts don't count. The error gives
-  the `use`, outside any part, that passes the limit.
+- Parts may expand to 100,000 declarations in the whole carton. Each declaration in a part,
+  including a `use`, counts every time that the part is used. Those outside parts don't count. The
+  error gives the `use`, outside any part, that passes the limit.
 - Each sum, difference, product or quotient in a formula may have 1,000 digits in its numerator and
   1,000 in its denominator, in lowest terms. The error gives its operator.
 
@@ -183,6 +184,7 @@ carton that's drawn, and not that a good one always is, or that nothing crashes.
 **Checked on every run:**
 - A crease inside a piece never runs along a cut, or along a crease that joins pieces. The program
   would stop with no drawing. With that check, no crease of either kind is cut or scored twice.
+- A slanted crease doesn't run along a cut once both are rounded. The page gets more places if so.
 - A piece with cutouts or slits is drawn only if it's counted as one bit of board.
 - The proofs rely on some divisions leaving no remainder, and on one list being sorted. The program
   stops if that isn't so.
@@ -221,3 +223,8 @@ other are slower: 100 take 3 seconds, and 300 take 27. Slanted lines that cross 
 longer, so 500 flaps that each have a different round notch in a taper take 400 MB. A panel with
 10,000 creases inside it, all at different slopes, takes about a second. With 50,000, it takes 24
 seconds and 1.9 GB.
+
+A short file can still be slow within the limits. 100,000 declarations expand in under a second,
+however deep they nest, but 32,768 joined panels then take 26 seconds to draw. And different
+denominators multiply: 128 widths that each have their own, of nearly 1,000 digits, take 15 seconds
+and 570 MB, and that grows with more than the square of their number.

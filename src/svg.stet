@@ -30,7 +30,7 @@ fn Page.around(drawing: Drawing, grid: Grid) -> Page {
   page
 }
 
-// Different coordinates stay different, so that can only happen to two slanted lines.
+// Different coordinates stay different, so only slanted lines can be rounded onto each other.
 fn Page.rounds_a_score_onto_a_cut(self, drawing: Drawing) -> Bool {
   scores = @rounded_slants(drawing.scores)
   not scores.is_empty() and drawings.any_run_along(@rounded_slants(drawing.cuts), scores)
