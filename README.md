@@ -108,8 +108,10 @@ it, since the ends of both can shift.
 
 ## Faults
 
-A crease's two edges have to be exactly as long as each other, and pieces may touch but not overlap.
-If the example is saved as box.carton, and `back` loses one `fold`, there's no drawing:
+A crease's two edges have to be exactly as long as each other, with no tolerance, so one that's meant
+to be longer needs an `inset`. If they differ, the error gives the crease and both pieces. Pieces may
+touch but not overlap. If the example is saved as box.carton, and `back` loses one `fold`, there's no
+drawing:
 
     box.carton:14:1: error: this crease joins edges of different lengths, 80.25 mm and 80.5 mm
       | crease back.top to top.lid.bottom
@@ -126,7 +128,8 @@ If the example is saved as box.carton, and `back` loses one `fold`, there's no d
 
 Those two rules are judged on whole pieces, before anything is cut out. Then it's also a fault if:
 - A cutout or a slit covers or runs along a stretch of one of its piece's creases, including one
-  inside it. It may touch one at a point. The error gives it and the crease.
+  inside it. It may touch one at a point, so a slit may cross one. The error gives it and the
+  crease. To fold across a window, declare a crease on each side.
 - It never reaches inside its piece's outline. The error gives it and the piece.
 - Together they leave a piece in several bits, or leave nothing of it. Board that's held only at a
   point counts as apart. The error gives the piece. For several bits, it also gives a slit with
@@ -145,12 +148,13 @@ code.
 
 ## Limits
 
-Passing either of these is a fault:
+Passing any of these is a fault:
 - Parts may expand to 100,000 declarations in the whole carton. Each declaration in a part,
   including a `use`, counts every time that the part is used. Those outside parts don't count. The
   error gives the `use`, outside any part, that passes the limit.
 - Each sum, difference, product or quotient in a formula may have 1,000 digits in its numerator and
   1,000 in its denominator, in lowest terms. The error gives its operator.
+- Uses of parts may nest 1,000 deep, and a formula's parentheses and minus signs 999 deep.
 
 ## What's proved, and what's tested
 
