@@ -215,6 +215,14 @@ test "a part is used as it's declared" {
       + "keyword 'param'"
 }
 
+test "a use's own arguments see its name, but none of its pieces" {
+  source = `part p(a) { flap f { width: 1, height: 1 } } use x = p`
+  expect outcome("{source}(x.width)")
+    == "1:56 'x' is a use of a part, so name one of its panels or flaps too"
+  expect outcome("{source}(x.f.width)")
+    == "1:56 no panel or flap named 'x.f' is declared before this"
+}
+
 test "parts that are nested too deeply are refused" {
   var source = "part p0() \{}\n"
   for i in 1..=1100 { source.add("part p{i}() \{ use u = p{i - 1}() }\n") }
