@@ -5,10 +5,11 @@ import big { Integer }
 import ./bits { Loop }
 import ./border { Place }
 import ./clip { Clip }
-import ./design { Design, Feature, Piece, Uses }
-import ./fault { Fault, Remark }
+import ./design { Design, Feature, Piece }
+import ./fault { Fault }
 import ./fraction { Fraction }
 import ./geometry { Fold, Point, Segment }
+import ./origin { Origin }
 import ./outline { Outline }
 import ./region { Region, encloses }
 import ./sheet { Sheet, none_repeat }
@@ -209,9 +210,8 @@ fn refuse_repeated_scores(design: Design, scores: [Segment]) {
     invariant every step: Step { step.times_on(scores[..later]) <= 1 }
 
     earlier = lines[..later].find_where(other => other.runs_along(line)) else continue
-    first = design.scores[earlier]
-    notes = [Remark { at: first.at, message: "that one is declared here" }] + first.uses.notes()
-    fail design.scores[later].fault("runs along another one", notes)
+    notes = design.scores[earlier].origin.notes("that one is declared here")
+    fail design.scores[later].origin.fault("this crease runs along another one", notes)
   }
 }
 
@@ -226,24 +226,24 @@ fn refuse_misplaced(position: Size, clips: [Clip], design: Design, sheet: Sheet)
   for i, crease in design.creases {
     if crease.first.piece != feature.piece and crease.second.piece != feature.piece { continue }
     contact = region.contact(sheet.folds[i]) else continue
-    if contact.interval.has_length() { fail spoiled_crease(feature, piece, crease.at, crease.uses) }
+    if contact.interval.has_length() { fail spoiled_crease(feature, piece, crease.origin) }
   }
 
   for i, score in design.scores {
     if score.piece == feature.piece and clips[i].is_cut_by(region) {
-      fail spoiled_crease(feature, piece, score.at, score.uses)
+      fail spoiled_crease(feature, piece, score.origin)
     }
   }
 
   if outline.is_clear_of(sheet.outlines[feature.piece]) {
-    fail feature.fault("never reaches inside {piece.title()}", piece.declaration())
+    message = "this {feature.noun()} never reaches inside {piece.title()}"
+    fail feature.origin.fault(message, piece.declaration())
   }
 }
 
-// `at` and `uses` are the crease's.
-fn spoiled_crease(feature: Feature, piece: Piece, at: Size, uses: Uses) -> Fault {
-  notes = [Remark { at, message: "the crease is declared here" }] + uses.notes()
-  feature.fault("would cut away part of a crease of {piece.title()}", notes)
+fn spoiled_crease(feature: Feature, piece: Piece, crease: Origin) -> Fault {
+  message = "this {feature.noun()} would cut away part of a crease of {piece.title()}"
+  feature.origin.fault(message, crease.notes("the crease is declared here"))
 }
 
 // `owned` has the positions of the piece's features.
@@ -269,8 +269,8 @@ fn carve(position: Size, owned: [Size], design: Design, sheet: Sheet) -> Board {
   }
 
   (piece, feature) = (design.pieces[position], design.features[owned[blamed]])
-  note = Remark { at: feature.at, message: "this {feature.noun()} {role}" }
-  fail piece.fault("{piece.title()} {outcome}", [note] + feature.uses.notes())
+  notes = feature.origin.notes("this {feature.noun()} {role}")
+  fail piece.origin.fault("{piece.title()} {outcome}", notes)
 }
 
 // Returns the least number that makes every corner of a border, and end of a clip, whole.

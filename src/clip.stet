@@ -44,7 +44,8 @@ pub fn Clip.new(position: Size, design: Design, sheet: Sheet) -> Clip {
   (score, line) = (design.scores[position], sheet.scores[position])
   (piece, outline) = (design.pieces[score.piece], sheet.outlines[score.piece])
   if Outline([line.from, line.to]).is_clear_of(outline) {
-    fail score.fault("never reaches inside {piece.title()}", piece.declaration())
+    message = "this crease never reaches inside {piece.title()}"
+    fail score.origin.fault(message, piece.declaration())
   }
 
   contact = Region(outline).contact(line) else panic("the line reaches inside the piece")

@@ -6,6 +6,7 @@ import ./fault { Fault, Remark }
 import ./fraction { Fraction }
 import ./geometry { Span, Spot }
 import ./grid { Grid }
+import ./origin { Origin, Uses }
 import ./syntax { Declaration, Formula, PieceKind, Side, TrimStyle, ValueKind }
 import ./tokens { Name }
 
@@ -17,24 +18,8 @@ pub data Design {
   features: List<Feature> = [],
 }
 
-// The uses of parts that a declaration came from. All that come from one use share them, since
-// there may be a thousand.
-pub type Uses = outside | inside(note: Frozen<Remark>, outer: Frozen<Uses>)
-
-// Returns a note for each, innermost first.
-pub fn Uses.notes(self) -> List<Remark> {
-  var notes = List<Remark>(), rest = copy self
-  while rest is :inside(note, outer) {
-    notes.push(note.value)
-    rest = copy outer.value
-  }
-
-  notes
-}
-
 pub type Piece {
-  pub readonly at: Size,
-  pub readonly uses: Uses,
+  pub readonly origin: Origin,
   pub readonly kind: PieceKind,
   pub readonly name: Text,
   pub readonly width: Dimension,
@@ -56,7 +41,7 @@ pub type Allowance { pub readonly name: Text, pub readonly length: Fraction }
 pub type Trim { pub readonly style: TrimStyle, pub readonly size: Fraction }
   claim @size.top() > 0
 
-pub data Crease { at: Size, uses: Uses, first: Edge, second: Edge }
+pub data Crease { origin: Origin, first: Edge, second: Edge }
 
 // `piece` is a position in the design's pieces. `inset` starts with the left or the bottom end.
 pub type Edge {
@@ -67,10 +52,10 @@ pub type Edge {
   claim @inset.0.top() >= 0 and @inset.1.top() >= 0
 
 // A crease inside a piece. `piece` is a position in the design's pieces.
-pub data Score { at: Size, uses: Uses, piece: Size, from: Position, to: Position }
+pub data Score { origin: Origin, piece: Size, from: Position, to: Position }
 
 // A cutout or a slit. `piece` is a position in the design's pieces.
-pub data Feature { at: Size, uses: Uses, piece: Size, form: Form }
+pub data Feature { origin: Origin, piece: Size, form: Form }
 
 // `low` and `high` are a cutout's bottom left and top right corners, before they're rounded.
 pub type Form =
@@ -110,34 +95,10 @@ pub fn Dimension.total(self) -> Fraction {
 pub fn Piece.title(self) -> Text { "{@kind.name} '{@name}'" }
 
 // Returns the notes that point to the piece.
-pub fn Piece.declaration(self) -> List<Remark> {
-  [Remark { at: @at, message: "{@title()} is declared here" }] + @uses.notes()
-}
-
-// Returns a fault at the piece. The notes point to whatever else is involved.
-pub fn Piece.fault(self, message: Str, notes: [Remark]) -> Fault {
-  Fault { at: @at, message, notes: @uses.notes() + notes }
-}
-
-// Returns a fault at the crease. The notes point to whatever else is involved.
-pub fn Crease.fault(self, message: Str, notes: [Remark]) -> Fault {
-  Fault { at: @at, message, notes: notes + @uses.notes() }
-}
-
-// Returns a fault at the score, which `predicate` is said of. The notes point to whatever else is
-// involved.
-pub fn Score.fault(self, predicate: Str, notes: [Remark]) -> Fault {
-  Fault { at: @at, message: "this crease {predicate}", notes: @uses.notes() + notes }
-}
+pub fn Piece.declaration(self) -> List<Remark> { @origin.notes("{@title()} is declared here") }
 
 pub fn Feature.noun(self) -> Str {
   if @form is :slit(_, _) { "slit" } else { "cutout" }
-}
-
-// Returns a fault at the feature, which `predicate` is said of. The notes point to whatever else is
-// involved.
-pub fn Feature.fault(self, predicate: Str, notes: [Remark]) -> Fault {
-  Fault { at: @at, message: "this {@noun()} {predicate}", notes: @uses.notes() + notes }
 }
 
 pub fn Design.edge_name(self, edge: Edge) -> Text { "{@pieces[edge.piece].name}.{edge.side.name}" }
@@ -330,6 +291,8 @@ fn undeclared(name: Name, wanted: Str) -> Fault {
   Fault { at: name.at, message: "no {wanted} named '{name.text}' is declared before this" }
 }
 
+fn Scope.origin(self, at: Size) -> Origin { Origin { at, uses: @uses } }
+
 fn Scope.value(self, name: Name) -> Value {
   if @values.get(name.text) is some(own) { return own }
   part = @inside else fail undeclared(name, "value")
@@ -412,7 +375,7 @@ fn Scope.piece(self, piece: syntax.Piece) -> Piece {
     has_shoulder(top_right, up, grid)
   }
 
-  Piece { at: piece.at, uses: @uses, kind: piece.kind, name, width, height, top_left, top_right }
+  Piece { origin: @origin(piece.at), kind: piece.kind, name, width, height, top_left, top_right }
 }
 
 // Returns how much the two corners take off the top edge.
@@ -478,7 +441,7 @@ fn Scope.allowance(self, name: Name) -> Allowance {
 }
 
 fn Scope.crease(self, crease: syntax.Crease) -> Crease {
-  Crease { at: crease.at, uses: @uses, first: @edge(crease.first), second: @edge(crease.second) }
+  Crease { origin: @origin(crease.at), first: @edge(crease.first), second: @edge(crease.second) }
 }
 
 fn Scope.edge(self, edge: syntax.Edge) -> Edge {
@@ -498,7 +461,7 @@ fn Scope.score(self, score: syntax.Score) -> Score {
     fail Fault { at: score.at, message: "this crease has no length" }
   }
 
-  Score { at: score.at, uses: @uses, piece, from, to }
+  Score { origin: @origin(score.at), piece, from, to }
 }
 
 fn Scope.feature(self, feature: syntax.Feature) -> Feature {
@@ -512,7 +475,7 @@ fn Scope.feature(self, feature: syntax.Feature) -> Feature {
     fail Fault { at: feature.at, message: "this slit has no length" }
   }
 
-  Feature { at: feature.at, uses: @uses, piece, form }
+  Feature { origin: @origin(feature.at), piece, form }
 }
 
 fn Scope.cutout(self, cutout: syntax.Cutout) -> Form {

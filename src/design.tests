@@ -164,9 +164,9 @@ test "pieces and creases note each use that they came from, innermost first, and
     "5:1 'b' is this use of part 'tab'",
   )
   design = evaluate(syntax.parse(source))
-  expect design.pieces.map(piece => testing.summary(piece.fault("!", []), source))
+  expect design.pieces.map(piece => testing.summary(piece.origin.fault("!", []), source))
     == ["1:14 !\n{t}\n{a}", "1:14 !\n{b}"]
-  expect design.creases.map(crease => testing.summary(crease.fault("!", []), source))
+  expect design.creases.map(crease => testing.summary(crease.origin.fault("!", []), source))
     == ["1:45 !\n{t}\n{a}", "2:29 !\n{a}", "4:1 !", "1:45 !\n{b}"]
 }
 

@@ -47,7 +47,8 @@ pub fn Joint.new(crease: Crease, design: Design, grid: Grid) -> Joint {
   Joint.of(first, second) else {
     lengths = "{grid.mm(first.line.length())} mm and {grid.mm(second.line.length())} mm"
     notes = explain(crease.first, design, grid) + explain(crease.second, design, grid)
-    fail crease.fault("this crease joins edges of different lengths, {lengths}", notes)
+    message = "this crease joins edges of different lengths, {lengths}"
+    fail crease.origin.fault_with_uses_last(message, notes)
   }
 }
 
@@ -66,7 +67,7 @@ fn find_hinge(edge: Edge, crease: Crease, design: Design, grid: Grid) -> Hinge {
   proof piece.width.is_positive(grid)
   whole = Shape(piece, grid).edge(edge.side) else {
     message = "{design.edge_name(edge)} can't fold, since it's tapered or trimmed away"
-    fail crease.fault(message, piece.declaration())
+    fail crease.origin.fault_with_uses_last(message, piece.declaration())
   }
 
   // Going counterclockwise, the top starts at its right end, and the left side at its top end.
@@ -74,7 +75,7 @@ fn find_hinge(edge: Edge, crease: Crease, design: Design, grid: Grid) -> Hinge {
   (at_start, at_end) = if edge.side is :bottom | :right { (low, high) } else { (high, low) }
   if at_start.add(at_end).compare(whole.length()) >= 0 {
     message = "the inset leaves nothing of {design.edge_name(edge)} to fold"
-    fail crease.fault(message, explain(edge, design, grid))
+    fail crease.origin.fault_with_uses_last(message, explain(edge, design, grid))
   }
 
   from = whole.from.add(along(edge.side, at_start))
@@ -109,6 +110,5 @@ fn explain(edge: Edge, design: Design, grid: Grid) -> List<Remark> {
   if not inset.is_zero() { sum.add(" - inset {grid.mm(inset)}") }
 
   length = straight.length().sub(inset)
-  message = "{design.edge_name(edge)} is {grid.mm(length)} mm: {sum}"
-  [Remark { at: piece.at, message }] + piece.uses.notes()
+  piece.origin.notes("{design.edge_name(edge)} is {grid.mm(length)} mm: {sum}")
 }

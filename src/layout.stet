@@ -225,16 +225,17 @@ fn place_against(placement: Placement, held: Hinge, free: Hinge) -> Placement {
 fn loose_piece(loose: Size, anchor: Size, design: Design) -> Fault {
   (piece, first) = (design.pieces[loose], design.pieces[anchor])
   message = "no creases join {piece.title()} to {first.title()}, so it would fall out"
-  piece.fault(message, first.declaration())
+  piece.origin.fault(message, first.declaration())
 }
 
 fn edges_apart(crease: Crease, design: Design) -> Fault {
   (first, second) = (design.pieces[crease.first.piece], design.pieces[crease.second.piece])
   if crease.first.piece == crease.second.piece {
-    return crease.fault("this crease joins {first.title()} to itself", first.declaration())
+    message = "this crease joins {first.title()} to itself"
+    return crease.origin.fault_with_uses_last(message, first.declaration())
   }
 
   edges = "{design.edge_name(crease.first)} and {design.edge_name(crease.second)}"
   message = "{edges} can't fold together, since other creases lay them in different places"
-  crease.fault(message, first.declaration() + second.declaration())
+  crease.origin.fault_with_uses_last(message, first.declaration() + second.declaration())
 }

@@ -1,6 +1,5 @@
 // A carton laid flat, with no piece on top of another. Only a Sheet can be made into a Blank.
 import ./design { Design }
-import ./fault { Remark }
 import ./geometry { Fold, Segment }
 import ./grid { Grid }
 import ./layout { Layout }
@@ -66,7 +65,7 @@ pub fn Sheet.new(design: Design, grid: Grid) -> Sheet {
   if find_overlap(outlines) is some((earlier, later)) {
     (under, over) = (design.pieces[earlier], design.pieces[later])
     message = "{over.title()} overlaps {under.title()} when the carton is laid flat"
-    fail over.fault(message, under.declaration())
+    fail over.origin.fault(message, under.declaration())
   }
 
   refuse_repeated_creases(design, unfolded.folds)
@@ -91,9 +90,9 @@ fn refuse_repeated_creases(design: Design, folds: [Fold]) {
     }
 
     earlier = folds[..later].find_where(other => other.runs_along(fold)) else continue
-    first = design.creases[earlier]
-    notes = [Remark { at: first.at, message: "that one is declared here" }] + first.uses.notes()
-    fail design.creases[later].fault("this crease runs along another one", notes)
+    (first, second) = (design.creases[earlier], design.creases[later])
+    notes = first.origin.notes("that one is declared here")
+    fail second.origin.fault_with_uses_last("this crease runs along another one", notes)
   }
 }
 
