@@ -106,8 +106,9 @@ pub fn Design.edge_name(self, edge: Edge) -> Text { "{@pieces[edge.piece].name}.
 type Value { at: Size, kind: ValueKind, number: Fraction }
   claim @kind is not :allowance or @number.top() >= 0
 
-// A piece, or else a use, which has members of its own.
-data Member { at: Size, piece: KnownPiece?, members: Map<Text, Member> = Map() }
+// What a name in a path such as top.lid stands for. `at` is where that name is declared.
+data Member { at: Size, kind: MemberKind }
+type MemberKind = piece(KnownPiece) | use(members: Map<Text, Member>)
 
 // `position` is in the design's pieces. The sizes include allowances.
 data KnownPiece { position: Size, width: Fraction, height: Fraction }
@@ -165,7 +166,7 @@ fn Builder.add_piece(edit self, declaration: syntax.Piece, edit scope: Scope) {
   piece = scope.piece(declaration)
   (width, height) = (piece.width.total(), piece.height.total())
   known = KnownPiece { position: @design.pieces.size, width, height }
-  scope.members[name.text] = Member { at: name.at, piece: known }
+  scope.members[name.text] = Member { at: name.at, kind: :piece(known) }
   @design.pieces.push(piece)
 }
 
@@ -213,8 +214,7 @@ fn Builder.find_part(self, name: Name, scope: Scope) -> Frozen<Part> {
 fn Builder.add_use(edit self, use: syntax.Use, edit scope: Scope) {
   max_depth 1000  // This keeps the stack from overflowing.
 
-  scope.refuse_known_member(use.name)
-  scope.members[use.name.text] = Member { at: use.name.at, piece: none }
+  scope.begin_use(use.name)
   part = @find_part(use.part, scope)
   path = scope.prefix + use.name.text
   note = Remark { at: use.at, message: "'{path}' is this use of part '{use.part.text}'" }
@@ -232,7 +232,19 @@ fn Builder.add_use(edit self, use: syntax.Use, edit scope: Scope) {
     fail Fault { ..fault, notes: fault.notes + [note] }
   }
 
-  scope.members[use.name.text].members = inner.members
+  scope.finish_use(use.name, inner)
+}
+
+// A use's name is known from the start, though it has no members yet. So in `use x = p(x.width)`,
+// the error says that x is a use, and not that it's undeclared.
+fn Scope.begin_use(edit self, name: Name) {
+  @refuse_known_member(name)
+  @members[name.text] = Member { at: name.at, kind: :use(Map()) }
+}
+
+// Lets paths reach the pieces and uses that were declared inside the use.
+fn Scope.finish_use(edit self, name: Name, take inner: Scope) {
+  @members[name.text] = Member { at: name.at, kind: :use(take inner.members) }
 }
 
 fn Scope.arguments(self, use: syntax.Use, part: syntax.Part) -> Map<Text, Value> {
@@ -301,9 +313,12 @@ fn Scope.value(self, name: Name) -> Value {
 
 fn Scope.find_piece(self, name: Name) -> KnownPiece {
   member = find_member(@members, name.text) else fail undeclared(name, "panel or flap")
-  member.piece else fail Fault {
-    at: name.at,
-    message: "'{name.text}' is a use of a part, so name one of its panels or flaps too",
+  match member.kind {
+    :piece(piece) => piece
+    :use(_) => fail Fault {
+      at: name.at,
+      message: "'{name.text}' is a use of a part, so name one of its panels or flaps too",
+    }
   }
 }
 
@@ -311,7 +326,9 @@ fn Scope.find_piece(self, name: Name) -> KnownPiece {
 fn find_member(members: Map<Text, Member>, path: Str) -> read Member? {
   (first, rest) = path.cut('.')
   member = try members.get(first)
-  if rest is some(inner) { find_member(member.members, inner) } else { member }
+  inner_path = rest else return member
+  :use(inner) = member.kind else return none
+  find_member(inner, inner_path)
 }
 
 fn Scope.number(self, formula: Formula) -> Fraction {
