@@ -6,8 +6,9 @@ import ./fault { Fault, Remark }
 import ./fraction { Fraction }
 import ./geometry { Span, Spot }
 import ./grid { Grid }
-import ./origin { Origin, Uses }
-import ./syntax { Declaration, Formula, PieceKind, Side, TrimStyle, ValueKind }
+import ./origin { Origin }
+import ./scope as scopes { KnownPiece, Scope, Values, declared_twice, undeclared }
+import ./syntax { Declaration, Formula, PieceKind, Side, TrimStyle }
 import ./tokens { Name }
 
 // All lengths are in millimeters.
@@ -103,32 +104,12 @@ pub fn Feature.noun(self) -> Str {
 
 pub fn Design.edge_name(self, edge: Edge) -> Text { "{@pieces[edge.piece].name}.{edge.side.name}" }
 
-type Value { at: Size, kind: ValueKind, number: Fraction }
-  claim @kind is not :allowance or @number.top() >= 0
-
-// What a name in a path such as top.lid stands for. `at` is where that name is declared.
-data Member { at: Size, kind: MemberKind }
-type MemberKind = piece(KnownPiece) | use(members: Map<Text, Member>)
-
-// `position` is in the design's pieces. The sizes include allowances.
-data KnownPiece { position: Size, width: Fraction, height: Fraction }
-
 // How many declarations the parts may expand to, in the whole carton.
 const max_expansion = 100_000
 
 // `outer` has the values that were declared above the part. `expansion` is how many declarations
 // one use of it expands to, but the count stops once it has passed the limit.
-data Part { declaration: syntax.Part, outer: Frozen<Map<Text, Value>>, expansion: Int }
-
-// The file, or one use of a part. Values, members and parts have separate names, so a panel and a
-// parameter may both be called `lid`.
-data Scope {
-  values: Map<Text, Value> = Map(),
-  members: Map<Text, Member> = Map(),
-  inside: Frozen<Part>? = none,
-  prefix: Text = "",
-  uses: Uses = :outside,
-}
+data Part { declaration: syntax.Part, outer: Frozen<Values>, expansion: Int }
 
 // `expansion` adds up that of each use so far that's outside any part.
 data Builder {
@@ -138,21 +119,23 @@ data Builder {
 }
 
 pub fn evaluate(declarations: [Declaration]) -> Design {
-  var builder = Builder {}, scope = Scope {}
-  builder.add_all(declarations, edit scope)
+  var builder = Builder {}, scope = Scope.of_file()
+  builder.add_all(declarations, none, edit scope)
   builder.design
 }
 
-fn Builder.add_all(edit self, declarations: [Declaration], edit scope: Scope) fails Fault {
+// `enclosing` is the name of the part that the declarations are in, if any.
+fn Builder.add_all(edit self, declarations: [Declaration], enclosing: Name?, edit scope: Scope)
+    fails Fault {
   for declaration in declarations {
     match declaration {
       :value(value) => scope.declare_value(value)
       :piece(piece) => @add_piece(piece, edit scope)
-      :crease(crease) => @design.creases.push(scope.crease(crease))
-      :score(score) => @design.scores.push(scope.score(score))
-      :feature(feature) => @design.features.push(scope.feature(feature))
+      :crease(crease) => @design.creases.push(crease_in(scope, crease))
+      :score(score) => @design.scores.push(score_in(scope, score))
+      :feature(feature) => @design.features.push(feature_in(scope, feature))
       :part(part) => @declare_part(part, scope)
-      :use(use) => @add_use(use, edit scope) catch TooDeep(_) {
+      :use(use) => @add_use(use, enclosing, edit scope) catch TooDeep(_) {
         fail Fault { at: use.at, message: "parts are nested too deeply here" }
       }
     }
@@ -163,10 +146,9 @@ fn Builder.add_all(edit self, declarations: [Declaration], edit scope: Scope) fa
 fn Builder.add_piece(edit self, declaration: syntax.Piece, edit scope: Scope) {
   name = declaration.name
   scope.refuse_known_member(name)
-  piece = scope.piece(declaration)
+  piece = piece_in(scope, declaration)
   (width, height) = (piece.width.total(), piece.height.total())
-  known = KnownPiece { position: @design.pieces.size, width, height }
-  scope.members[name.text] = Member { at: name.at, kind: :piece(known) }
+  scope.add_piece(name, KnownPiece { position: @design.pieces.size, width, height })
   @design.pieces.push(piece)
 }
 
@@ -202,170 +184,37 @@ fn Builder.count_expansion(edit self, use: syntax.Use, part: Part) {
 }
 
 // A part can only use the parts above it, so it can never contain itself.
-fn Builder.find_part(self, name: Name, scope: Scope) -> Frozen<Part> {
+fn Builder.find_part(self, name: Name, enclosing: Name?) -> Frozen<Part> {
   part = @parts.get(name.text) else fail undeclared(name, "part")
-  if scope.inside is some(user) and user.declaration.name.at <= part.declaration.name.at {
+  if enclosing is some(user) and user.at <= part.declaration.name.at {
     fail Fault { at: name.at, message: "a part can only use the parts that are declared above it" }
   }
 
   part
 }
 
-fn Builder.add_use(edit self, use: syntax.Use, edit scope: Scope) {
+fn Builder.add_use(edit self, use: syntax.Use, enclosing: Name?, edit scope: Scope) {
   max_depth 1000  // This keeps the stack from overflowing.
 
   scope.begin_use(use.name)
-  part = @find_part(use.part, scope)
-  path = scope.prefix + use.name.text
-  note = Remark { at: use.at, message: "'{path}' is this use of part '{use.part.text}'" }
+  part = @find_part(use.part, enclosing)
+  var inner = scope.of_use(use, part.declaration, part.outer)
+  if enclosing is none { @count_expansion(use, part) }
 
-  var inner = Scope {
-    values: scope.arguments(use, part.declaration),
-    inside: part,
-    prefix: "{path}.",
-    uses: :inside(Frozen.of(note), Frozen.of(scope.uses)),
-  }
-
-  if scope.inside is none { @count_expansion(use, part) }
-
-  @add_all(part.declaration.body, edit inner) catch fault {
-    fail Fault { ..fault, notes: fault.notes + [note] }
+  @add_all(part.declaration.body, part.declaration.name, edit inner) catch fault {
+    fail Fault { ..fault, notes: fault.notes + [scope.note_for(use)] }
   }
 
   scope.finish_use(use.name, inner)
 }
 
-// A use's name is known from the start, though it has no members yet. So in `use x = p(x.width)`,
-// the error says that x is a use, and not that it's undeclared.
-fn Scope.begin_use(edit self, name: Name) {
-  @refuse_known_member(name)
-  @members[name.text] = Member { at: name.at, kind: :use(Map()) }
-}
-
-// Lets paths reach the pieces and uses that were declared inside the use.
-fn Scope.finish_use(edit self, name: Name, take inner: Scope) {
-  @members[name.text] = Member { at: name.at, kind: :use(take inner.members) }
-}
-
-fn Scope.arguments(self, use: syntax.Use, part: syntax.Part) -> Map<Text, Value> {
-  if use.arguments.size != part.parameters.size {
-    wanted = part.parameters.size.with_noun("argument", "arguments")
-    fail Fault {
-      at: use.at,
-      message: "part '{part.name.text}' takes {wanted}, but is given {use.arguments.size}",
-      notes: [Remark { at: part.name.at, message: "it's declared here" }],
-    }
-  }
-
-  var values = Map<Text, Value>()
-  for i, name in part.parameters {
-    if values.get(name.text) is some(earlier) { fail declared_twice(name, earlier.at) }
-
-    argument = use.arguments[i]
-    if name.text == "thickness" { _ = @length(argument, "the thickness") }
-
-    // An allowance that's passed by its name is still one, so the part can `allow` it.
-    values[name.text] = if argument.expression is :reference(:value(passed)) {
-      Value { ..@value(passed), at: name.at }
-    } else {
-      Value { at: name.at, kind: :constant, number: @number(argument) }
-    }
-  }
-
-  values
-}
-
-fn Scope.declare_value(edit self, value: syntax.Value) {
-  name = value.name
-  if @values.get(name.text) is some(earlier) { fail declared_twice(name, earlier.at) }
-
-  number = if value.kind is :allowance {
-    @length(value.formula, "allowance '{name.text}'")
-  } else if name.text == "thickness" {
-    @length(value.formula, "the thickness")
-  } else {
-    @number(value.formula)
-  }
-
-  @values[name.text] = Value { at: name.at, kind: value.kind, number }
-}
-
-fn Scope.refuse_known_member(self, name: Name) {
-  if @members.get(name.text) is some(earlier) { fail declared_twice(name, earlier.at) }
-}
-
-fn declared_twice(name: Name, earlier_at: Size) -> Fault {
-  notes: List<Remark> = [Remark { at: earlier_at, message: "it's first declared here" }]
-  Fault { at: name.at, message: "'{name.text}' is declared twice", notes }
-}
-
-fn undeclared(name: Name, wanted: Str) -> Fault {
-  Fault { at: name.at, message: "no {wanted} named '{name.text}' is declared before this" }
-}
-
-fn Scope.origin(self, at: Size) -> Origin { Origin { at, uses: @uses } }
-
-fn Scope.value(self, name: Name) -> Value {
-  if @values.get(name.text) is some(own) { return own }
-  part = @inside else fail undeclared(name, "value")
-  part.outer.get(name.text) else fail undeclared(name, "value")
-}
-
-fn Scope.find_piece(self, name: Name) -> KnownPiece {
-  member = find_member(@members, name.text) else fail undeclared(name, "panel or flap")
-  match member.kind {
-    :piece(piece) => piece
-    :use(_) => fail Fault {
-      at: name.at,
-      message: "'{name.text}' is a use of a part, so name one of its panels or flaps too",
-    }
-  }
-}
-
-// Follows a path such as top.lid.
-fn find_member(members: Map<Text, Member>, path: Str) -> read Member? {
-  (first, rest) = path.cut('.')
-  member = try members.get(first)
-  inner_path = rest else return member
-  :use(inner) = member.kind else return none
-  find_member(inner, inner_path)
-}
-
-fn Scope.number(self, formula: Formula) -> Fraction {
-  formula.expression.evaluate(reference => match reference {
-    :value(name) => @value(name).number
-    :width(piece) => @find_piece(piece).width
-    :height(piece) => @find_piece(piece).height
-  })
-}
-
-// Evaluates something that may be zero, but not less.
-fn Scope.length(self, formula: Formula, subject: Str) -> Fraction {
-  length = @number(formula)
-  if length.sign() < 0 {
-    fail Fault { at: formula.at, message: "{subject} is {length} mm, but can't be negative" }
-  }
-
-  length
-}
-
-// Evaluates something that has to be more than zero.
-fn Scope.size(self, formula: Formula, subject: Str) -> Fraction {
-  size = @number(formula)
-  if size.sign() <= 0 {
-    fail Fault { at: formula.at, message: "{subject} is {size} mm, but has to be more than zero" }
-  }
-
-  size
-}
-
-fn Scope.piece(self, piece: syntax.Piece) -> Piece {
-  name = @prefix + piece.name.text
-  width = @dimension(piece.width, "the width of '{name}'")
-  height = @dimension(piece.height, "the height of '{name}'")
+fn piece_in(scope: Scope, piece: syntax.Piece) -> Piece {
+  name = scope.path(piece.name)
+  width = dimension_in(scope, piece.width, "the width of '{name}'")
+  height = dimension_in(scope, piece.height, "the height of '{name}'")
   (across, up) = (width.total(), height.total())
-  top_left = @corner(piece.trims.map(trim => (trim.style, trim.sizes.0)), up)
-  top_right = @corner(piece.trims.map(trim => (trim.style, trim.sizes.1)), up)
+  top_left = corner_in(scope, piece.trims.map(trim => (trim.style, trim.sizes.0)), up)
+  top_right = corner_in(scope, piece.trims.map(trim => (trim.style, trim.sizes.1)), up)
 
   trimmed = total_trim(top_left, top_right)
   if across.is_less_than(trimmed) {
@@ -392,7 +241,15 @@ fn Scope.piece(self, piece: syntax.Piece) -> Piece {
     has_shoulder(top_right, up, grid)
   }
 
-  Piece { origin: @origin(piece.at), kind: piece.kind, name, width, height, top_left, top_right }
+  Piece {
+    origin: scope.origin(piece.at),
+    kind: piece.kind,
+    name,
+    width,
+    height,
+    top_left,
+    top_right,
+  }
 }
 
 // Returns how much the two corners take off the top edge.
@@ -417,12 +274,12 @@ fn total_trim(top_left: Trim?, top_right: Trim?) -> Fraction {
 }
 
 // Returns the one trim, of those given for a corner, whose size isn't zero.
-fn Scope.corner(self, trims: [(TrimStyle, Formula)], height: Fraction) -> Trim? {
+fn corner_in(scope: Scope, trims: [(TrimStyle, Formula)], height: Fraction) -> Trim? {
   claim if succeeds { is_no_higher(result, height) }
 
   var chosen: Trim? = none
   for (style, formula) in trims {
-    size = @length(formula, "'{style.name}'")
+    size = scope.length(formula, "'{style.name}'")
     if size.sign() == 0 { continue }
 
     if chosen is some(earlier) {
@@ -442,13 +299,13 @@ fn Scope.corner(self, trims: [(TrimStyle, Formula)], height: Fraction) -> Trim? 
   chosen
 }
 
-fn Scope.dimension(self, dimension: syntax.Dimension, subject: Str) -> Dimension {
-  nominal = @size(dimension.nominal, subject)
-  Dimension { nominal, allowances: dimension.allowances.map(name => @allowance(name)) }
+fn dimension_in(scope: Scope, dimension: syntax.Dimension, subject: Str) -> Dimension {
+  nominal = scope.size(dimension.nominal, subject)
+  Dimension { nominal, allowances: dimension.allowances.map(name => allowance_in(scope, name)) }
 }
 
-fn Scope.allowance(self, name: Name) -> Allowance {
-  value = @value(name)
+fn allowance_in(scope: Scope, name: Name) -> Allowance {
+  value = scope.value(name)
   if value.kind is not :allowance {
     notes: List<Remark> = [Remark { at: value.at, message: "it's declared here" }]
     fail Fault { at: name.at, message: "'{name.text}' isn't an allowance", notes }
@@ -457,52 +314,56 @@ fn Scope.allowance(self, name: Name) -> Allowance {
   Allowance { name: name.text, length: value.number }
 }
 
-fn Scope.crease(self, crease: syntax.Crease) -> Crease {
-  Crease { origin: @origin(crease.at), first: @edge(crease.first), second: @edge(crease.second) }
+fn crease_in(scope: Scope, crease: syntax.Crease) -> Crease {
+  Crease {
+    origin: scope.origin(crease.at),
+    first: edge_in(scope, crease.first),
+    second: edge_in(scope, crease.second),
+  }
 }
 
-fn Scope.edge(self, edge: syntax.Edge) -> Edge {
-  piece = @find_piece(edge.piece).position
+fn edge_in(scope: Scope, edge: syntax.Edge) -> Edge {
+  piece = scope.find_piece(edge.piece).position
   inset = match edge.inset {
-    some((start, end)) => (@length(start, "this inset"), @length(end, "this inset"))
+    some((start, end)) => (scope.length(start, "this inset"), scope.length(end, "this inset"))
     none => (Fraction.whole(0), Fraction.whole(0))
   }
 
   Edge { piece, side: edge.side, inset }
 }
 
-fn Scope.score(self, score: syntax.Score) -> Score {
-  piece = @find_piece(score.piece).position
-  (from, to) = (@position(score.from), @position(score.to))
+fn score_in(scope: Scope, score: syntax.Score) -> Score {
+  piece = scope.find_piece(score.piece).position
+  (from, to) = (position_in(scope, score.from), position_in(scope, score.to))
   if from == to {
     fail Fault { at: score.at, message: "this crease has no length" }
   }
 
-  Score { origin: @origin(score.at), piece, from, to }
+  Score { origin: scope.origin(score.at), piece, from, to }
 }
 
-fn Scope.feature(self, feature: syntax.Feature) -> Feature {
-  piece = @find_piece(feature.piece).position
+fn feature_in(scope: Scope, feature: syntax.Feature) -> Feature {
+  piece = scope.find_piece(feature.piece).position
   form: Form = match feature.form {
-    :cutout(cutout) => @cutout(cutout)
-    :slit(from, to) => :slit(@position(from), @position(to))
+    :cutout(cutout) => cutout_in(scope, cutout)
+    :slit(from, to) => :slit(position_in(scope, from), position_in(scope, to))
   }
 
   if form is :slit(from, to) and from == to {
     fail Fault { at: feature.at, message: "this slit has no length" }
   }
 
-  Feature { origin: @origin(feature.at), piece, form }
+  Feature { origin: scope.origin(feature.at), piece, form }
 }
 
-fn Scope.cutout(self, cutout: syntax.Cutout) -> Form {
-  center = @position(cutout.center)
-  across = @size(cutout.width, "the width of this cutout").half()
-  up = @size(cutout.height, "the height of this cutout").half()
+fn cutout_in(scope: Scope, cutout: syntax.Cutout) -> Form {
+  center = position_in(scope, cutout.center)
+  across = scope.size(cutout.width, "the width of this cutout").half()
+  up = scope.size(cutout.height, "the height of this cutout").half()
 
   var radius = Fraction.whole(0)
   if cutout.round is some(formula) {
-    radius = @length(formula, "'round'")
+    radius = scope.length(formula, "'round'")
     if across.lesser(up).is_less_than(radius) {
       (needed, room) = fraction.contrast(radius, across.lesser(up))
       side = if up.is_less_than(across) { "height" } else { "width" }
@@ -515,6 +376,6 @@ fn Scope.cutout(self, cutout: syntax.Cutout) -> Form {
   :cutout(low, Position { x: center.x.add(across), y: center.y.add(up) }, radius)
 }
 
-fn Scope.position(self, position: syntax.Position) -> Position {
-  Position { x: @number(position.x), y: @number(position.y) }
+fn position_in(scope: Scope, position: syntax.Position) -> Position {
+  Position { x: scope.number(position.x), y: scope.number(position.y) }
 }
