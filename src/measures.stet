@@ -79,6 +79,23 @@ spec fn Piece.has_room_for_corners(self, grid: Grid) -> Bool {
     and @side_length(:right, grid) >= 0
 }
 
+// Whether a piece of this size would have room for these corners, if the grid fits them all.
+pub spec fn leaves_room(
+  width: Dimension,
+  height: Dimension,
+  left: Trim?,
+  right: Trim?,
+  grid: Grid,
+) -> Bool {
+  if width.fits(grid) and height.fits(grid) and trim_fits(left, grid) and trim_fits(right, grid) {
+    trim_steps(left, grid) + trim_steps(right, grid) <= width.steps(grid)
+      and shoulder(left, height.steps(grid), grid) >= 0
+      and shoulder(right, height.steps(grid), grid) >= 0
+  } else {
+    true
+  }
+}
+
 // The length that folds: the side's straight part, less the insets.
 pub spec fn Edge.length(self, piece: Piece, grid: Grid) -> Int {
   piece.side_length(@side, grid) - grid.count(@inset.0) - grid.count(@inset.1)
