@@ -1,4 +1,4 @@
-import ./design as designs
+import ./expansion
 import ./grid { Grid }
 import ./syntax
 import ./testing
@@ -11,7 +11,7 @@ const card = `
   `
 
 fn outcome(source: Str) -> Text {
-  design = designs.evaluate(syntax.parse(source))
+  design = expansion.evaluate(syntax.parse(source))
   _ = Blank(design, Sheet(design, Grid.fitting(design))) catch fault {
     return testing.summary(fault, source)
   }

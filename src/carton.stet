@@ -1,7 +1,7 @@
 // The whole way from a carton's description to its drawing.
 import ./blank { Blank }
-import ./design
 import ./drawing { Drawing }
+import ./expansion
 import ./grid { Grid }
 import ./overrides
 import ./sheet { Sheet }
@@ -13,7 +13,7 @@ pub fn draw(source: Str, settings: [Text] = []) -> Text {
   var declarations = syntax.parse(source)
   overrides.apply(overrides.parse(settings), edit declarations)
 
-  carton = design.evaluate(declarations)
+  carton = expansion.evaluate(declarations)
   grid = Grid.fitting(carton)
   svg.write(Drawing(Blank(carton, Sheet(carton, grid))), grid)
 }

@@ -1,4 +1,4 @@
-import ./design
+import ./expansion
 import ./grid { Grid }
 import ./sheet { Sheet }
 import ./syntax
@@ -9,7 +9,7 @@ fn listed(segments: [Segment]) -> Text {
 }
 
 fn draw(source: Str) -> Drawing {
-  carton = design.evaluate(syntax.parse(source))
+  carton = expansion.evaluate(syntax.parse(source))
   Drawing(Blank(carton, Sheet(carton, Grid.fitting(carton))))
 }
 

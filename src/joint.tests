@@ -1,10 +1,10 @@
-import ./design as designs
+import ./expansion
 import ./syntax
 import ./testing
 
 // Returns where the first hinge of the file's last crease runs, or else the fault.
 fn outcome(source: Str) -> Text {
-  design = designs.evaluate(syntax.parse(source))
+  design = expansion.evaluate(syntax.parse(source))
   grid = Grid.fitting(design)
   crease = design.creases.last() else panic("the file has a crease")
   joint = Joint(crease, design, grid) catch fault { return testing.summary(fault, source) }

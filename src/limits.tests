@@ -1,7 +1,7 @@
 // A short file mustn't be able to ask for endless work, by its parts or by its formulas.
 import random
 import ./carton
-import ./design
+import ./expansion
 import ./fraction { Fraction }
 import ./syntax
 import ./testing { refusal, summary }
@@ -60,7 +60,7 @@ test "a carton that's just at both limits is drawn" {
 
 // Returns the first line of the fault, if the declarations can't be worked out.
 fn first_fault(source: Str) -> Text? {
-  _ = design.evaluate(syntax.parse(source)) catch fault {
+  _ = expansion.evaluate(syntax.parse(source)) catch fault {
     return copy summary(fault, source).lines()[0]
   }
 

@@ -4,8 +4,8 @@ import random { Rng }
 import ./blank { Blank }
 import ./border { Place }
 import ./carton
-import ./design
 import ./drawing { Drawing }
+import ./expansion
 import ./fault { Fault }
 import ./fraction { Fraction }
 import ./geometry { Segment }
@@ -19,7 +19,7 @@ type Line = (Place, Place)
 data Picture { creases: List<Line>, cuts: List<Line> }
 
 fn exact_picture(source: Str) -> Picture {
-  described = design.evaluate(syntax.parse(source))
+  described = expansion.evaluate(syntax.parse(source))
   grid = Grid.fitting(described)
   exact = Drawing(Blank(described, Sheet(described, grid)))
   (steps_per_mm, margin) = (grid.steps(Fraction.whole(1)).mul(exact.scale), Fraction.whole(5))

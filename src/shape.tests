@@ -1,8 +1,8 @@
-import ./design
+import ./expansion
 import ./syntax
 
 fn shape_of(properties: Str) -> (Shape, Grid) {
-  carton = design.evaluate(syntax.parse("flap a \{ {properties} }"))
+  carton = expansion.evaluate(syntax.parse("flap a \{ {properties} }"))
   grid = Grid.fitting(carton)
   (Shape(carton.pieces[0], grid), grid)
 }

@@ -1,9 +1,9 @@
-import ./design as designs
+import ./expansion
 import ./syntax
 import ./testing
 
 fn outcome(source: Str) -> Text {
-  design = designs.evaluate(syntax.parse(source))
+  design = expansion.evaluate(syntax.parse(source))
   _ = Sheet(design, Grid.fitting(design)) catch fault { return testing.summary(fault, source) }
   "accepted"
 }
