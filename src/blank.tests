@@ -1,6 +1,3 @@
-import ./expansion
-import ./grid { Grid }
-import ./syntax
 import ./testing
 
 const card = `
@@ -11,11 +8,8 @@ const card = `
   `
 
 fn outcome(source: Str) -> Text {
-  design = expansion.evaluate(syntax.parse(source))
-  _ = Blank(design, Sheet(design, Grid.fitting(design))) catch fault {
-    return testing.summary(fault, source)
-  }
-
+  (design, grid) = testing.design_and_grid(source)
+  _ = Blank(design, Sheet(design, grid)) catch fault { return testing.summary(fault, source) }
   "accepted"
 }
 

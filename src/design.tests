@@ -1,13 +1,9 @@
 // Follows declarations from their text to the design, through their scopes, parts and sizes.
-import ./expansion
-import ./testing
+import ./testing { design_of }
 
 // Returns the flat size of each piece, or else the fault.
 fn outcome(source: Str) -> Text {
-  design = expansion.evaluate(syntax.parse(source)) catch fault {
-    return testing.summary(fault, source)
-  }
-
+  design = design_of(source) catch fault { return testing.summary(fault, source) }
   design.pieces.map(p => "{p.name} {p.width.total()}x{p.height.total()}").join(", ")
 }
 
@@ -53,7 +49,7 @@ test "a crease refers to its pieces by position" {
     panel b { width: 9, height: 9 }
     crease b.top inset [1, 2] to a.left inset 3
     `
-  crease = expansion.evaluate(syntax.parse(source)).creases[0]
+  crease = design_of(source).creases[0]
   expect crease.first
     == Edge { piece: 1, side: :top, inset: (Fraction.whole(1), Fraction.whole(2)) }
   expect crease.second
@@ -134,7 +130,7 @@ test "each use of a part has its own pieces and values" {
     crease a.large.f.top to b.small.f.top
     `
   expect outcome(source) == "a.small.f 1.5x2, a.large.f 7.5x2, b.small.f 2.5x2, b.large.f 14.5x2"
-  creases = expansion.evaluate(syntax.parse(source)).creases
+  creases = design_of(source).creases
   expect creases.map(crease => (crease.first.piece, crease.second.piece))
     == [(0, 1), (2, 3), (1, 2)]
 }
@@ -168,7 +164,7 @@ test "pieces and creases note each use that they came from, innermost first, and
     "3:1 'a' is this use of part 'pair'",
     "5:1 'b' is this use of part 'tab'",
   )
-  design = expansion.evaluate(syntax.parse(source))
+  design = design_of(source)
   expect design.pieces.map(piece => testing.summary(piece.origin.fault("!", []), source))
     == ["1:14 !\n{t}\n{a}", "1:14 !\n{b}"]
   expect design.creases.map(crease => testing.summary(crease.origin.fault("!", []), source))
@@ -240,10 +236,7 @@ test "parts that are nested too deeply are refused" {
 // Describes the features that follow two panels, or else gives the fault.
 fn features(declarations: Str) -> Text {
   source = `panel a { width: 9, height: 8 } panel b { width: 7, height: 6 }` + "\n{declarations}"
-  design = expansion.evaluate(syntax.parse(source)) catch fault {
-    return testing.summary(fault, source)
-  }
-
+  design = design_of(source) catch fault { return testing.summary(fault, source) }
   design.features
     .map(feature => match feature.form {
       :cutout(low, high, radius) => "{feature.piece} {low.x},{low.y} {high.x},{high.y} r{radius}"
@@ -287,10 +280,7 @@ test "a feature that has no size, or too round a corner, is refused" {
 // Describes the scores that follow a panel, or else gives the fault.
 fn scores(declarations: Str) -> Text {
   source = `panel a { width: 9, height: 8 }` + "\n{declarations}"
-  design = expansion.evaluate(syntax.parse(source)) catch fault {
-    return testing.summary(fault, source)
-  }
-
+  design = design_of(source) catch fault { return testing.summary(fault, source) }
   design.scores.map(s => "{s.piece} {s.from.x},{s.from.y}-{s.to.x},{s.to.y}").join("; ")
 }
 

@@ -1,20 +1,11 @@
-import ./expansion
-import ./grid { Grid }
-import ./sheet { Sheet }
-import ./syntax
-import ./testing { segment }
+import ./testing { drawing_of, segment }
 
 fn listed(segments: [Segment]) -> Text {
   segments.map(s => "{s.from.x},{s.from.y}-{s.to.x},{s.to.y}").sorted().join(" ")
 }
 
-fn draw(source: Str) -> Drawing {
-  carton = expansion.evaluate(syntax.parse(source))
-  Drawing(Blank(carton, Sheet(carton, Grid.fitting(carton))))
-}
-
 test "a wall is cut on both sides of a narrower flap's crease" {
-  drawing = draw(`
+  drawing = drawing_of(`
     panel wall { width: 6, height: 2 }
     flap tab { width: 3, height: 1 }
     crease wall.top inset [1, 2] to tab.bottom
@@ -24,7 +15,7 @@ test "a wall is cut on both sides of a narrower flap's crease" {
 }
 
 test "flaps that touch are parted by one slit, which stops at the crease below it" {
-  drawing = draw(`
+  drawing = drawing_of(`
     panel a { width: 2, height: 2 }
     panel b { width: 2, height: 2 }
     flap short { width: 2, height: 1 }
@@ -54,7 +45,7 @@ test "slanted edges of different lengths are merged, at any slope" {
 }
 
 test "mitred flaps of different heights are parted by one slit" {
-  drawing = draw(`
+  drawing = drawing_of(`
     panel base { width: 4, height: 4 }
     panel back { width: 4, height: 6 }
     panel side { width: 4, height: 6 }

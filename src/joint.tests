@@ -1,11 +1,8 @@
-import ./expansion
-import ./syntax
 import ./testing
 
 // Returns where the first hinge of the file's last crease runs, or else the fault.
 fn outcome(source: Str) -> Text {
-  design = expansion.evaluate(syntax.parse(source))
-  grid = Grid.fitting(design)
+  (design, grid) = testing.design_and_grid(source)
   crease = design.creases.last() else panic("the file has a crease")
   joint = Joint(crease, design, grid) catch fault { return testing.summary(fault, source) }
 

@@ -1,12 +1,9 @@
-import ./expansion
-import ./syntax
 import ./testing
 
 // Returns each piece's corners, starting with its own bottom left, or else the fault.
 fn outcome(lines: [Str]) -> Text {
   source = lines.join("\n")
-  design = expansion.evaluate(syntax.parse(source))
-  grid = Grid.fitting(design)
+  (design, grid) = testing.design_and_grid(source)
   layout = unfold(design, grid) catch fault { return testing.summary(fault, source) }
 
   layout.outlines
@@ -103,8 +100,7 @@ test "a loose piece points to the first panel, and to the uses of both" {
 // Returns the corners of a feature in a flap of 4 by 2, which is creased to one side of a wall.
 fn feature_corners(side: Str, feature: Str) -> List<Text> {
   source = panel("wall", 4, 4) + panel("tab", 4, 2) + "crease wall.{side} to tab.bottom {feature}"
-  design = expansion.evaluate(syntax.parse(source))
-  grid = Grid.fitting(design)
+  (design, grid) = testing.design_and_grid(source)
   unfold(design, grid).features[0].map(corner => "{grid.mm(corner.x)},{grid.mm(corner.y)}")
 }
 
@@ -134,8 +130,7 @@ test "a score turns with its piece, just as a slit does" {
   line = `in tab { from: [1 / 3, 0.5], to: [-1 / 7, 3.2] }`
   source =
     panel("wall", 4, 4) + panel("tab", 4, 2) + "crease wall.{side} to tab.bottom crease {line}"
-  design = expansion.evaluate(syntax.parse(source))
-  grid = Grid.fitting(design)
+  (design, grid) = testing.design_and_grid(source)
   Segment { from, to } = unfold(design, grid).scores[0]
   expect [from, to].map(end => "{grid.mm(end.x)},{grid.mm(end.y)}")
     == feature_corners(side, "slit {line}")

@@ -1,10 +1,8 @@
 // A short file mustn't be able to ask for endless work, by its parts or by its formulas.
 import random
 import ./carton
-import ./expansion
 import ./fraction { Fraction }
-import ./syntax
-import ./testing { refusal, summary }
+import ./testing { design_of, refusal, summary }
 
 const too_many = "this use takes the carton's parts past the limit of 100,000 declarations"
 
@@ -60,9 +58,7 @@ test "a carton that's just at both limits is drawn" {
 
 // Returns the first line of the fault, if the declarations can't be worked out.
 fn first_fault(source: Str) -> Text? {
-  _ = expansion.evaluate(syntax.parse(source)) catch fault {
-    return copy summary(fault, source).lines()[0]
-  }
+  _ = design_of(source) catch fault { return copy summary(fault, source).lines()[0] }
 
   none
 }

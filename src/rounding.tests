@@ -1,17 +1,11 @@
 // Reads the SVG back, and compares it with the exact drawing. The cartons have thirds and sevenths,
 // and lines that end at those or at decimals very near them.
 import random { Rng }
-import ./blank { Blank }
 import ./border { Place }
 import ./carton
-import ./drawing { Drawing }
-import ./expansion
 import ./fault { Fault }
 import ./fraction { Fraction }
 import ./geometry { Segment }
-import ./grid { Grid }
-import ./sheet { Sheet }
-import ./syntax
 import ./testing { paths }
 
 // All in millimeters from the top left corner of the page.
@@ -19,9 +13,7 @@ type Line = (Place, Place)
 data Picture { creases: List<Line>, cuts: List<Line> }
 
 fn exact_picture(source: Str) -> Picture {
-  described = expansion.evaluate(syntax.parse(source))
-  grid = Grid.fitting(described)
-  exact = Drawing(Blank(described, Sheet(described, grid)))
+  (exact, grid) = (testing.drawing_of(source), testing.design_and_grid(source).1)
   (steps_per_mm, margin) = (grid.steps(Fraction.whole(1)).mul(exact.scale), Fraction.whole(5))
 
   var low = exact.cuts[0].from, high = low

@@ -1,10 +1,8 @@
-import ./expansion
-import ./syntax
+import ./testing
 
 fn shape_of(properties: Str) -> (Shape, Grid) {
-  carton = expansion.evaluate(syntax.parse("flap a \{ {properties} }"))
-  grid = Grid.fitting(carton)
-  (Shape(carton.pieces[0], grid), grid)
+  (design, grid) = testing.design_and_grid("flap a \{ {properties} }")
+  (Shape(design.pieces[0], grid), grid)
 }
 
 fn corners_of(properties: Str) -> Text {

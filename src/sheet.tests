@@ -1,10 +1,8 @@
-import ./expansion
-import ./syntax
 import ./testing
 
 fn outcome(source: Str) -> Text {
-  design = expansion.evaluate(syntax.parse(source))
-  _ = Sheet(design, Grid.fitting(design)) catch fault { return testing.summary(fault, source) }
+  (design, grid) = testing.design_and_grid(source)
+  _ = Sheet(design, grid) catch fault { return testing.summary(fault, source) }
   "accepted"
 }
 

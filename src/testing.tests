@@ -1,10 +1,30 @@
 // Helpers that several modules' tests share.
 import scan
+import ./blank { Blank }
 import ./carton
+import ./design { Design }
+import ./drawing { Drawing }
+import ./expansion
 import ./fault { Fault }
 import ./geometry { Point, Segment }
+import ./grid { Grid }
 import ./outline { Outline }
 import ./region { Region }
+import ./sheet { Sheet }
+import ./syntax
+
+pub fn design_of(source: Str) -> Design { expansion.evaluate(syntax.parse(source)) }
+
+pub fn design_and_grid(source: Str) -> (Design, Grid) {
+  design = design_of(source)
+  (design, Grid.fitting(design))
+}
+
+// Returns the exact lines, before they're rounded and written.
+pub fn drawing_of(source: Str) -> Drawing {
+  (design, grid) = design_and_grid(source)
+  Drawing(Blank(design, Sheet(design, grid)))
+}
 
 // Gives a fault and its notes a line each, as LINE:COLUMN and the message.
 pub fn summary(fault: Fault, source: Str) -> Text {
