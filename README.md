@@ -208,7 +208,7 @@ carton that's drawn, and not that a good one always is, or that nothing crashes.
 - Writing the SVG: that each line is in the right group, joining cuts into paths, putting the inner
   ones first, the page, and turning lengths into decimals that keep different points apart.
 
-Four models follow generated cartons from their text to the SVG or the error. src/model.tests draws
+Four models follow generated cartons from their text to the SVG or the error. src/rectangle_model.tests draws
 rectangles on squared paper. src/shaped_model.tests adds tapers, chamfers, rounds, parts, loops and
 fractions of a millimeter. It checks the declarations that are named for an overlap, a mismatch, a
 loop that doesn't close and a repeated crease. src/feature_model.tests has cutouts without rounds,

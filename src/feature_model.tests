@@ -1,9 +1,11 @@
-// Checks cutouts and slits against a model that's written from the ticket. Each square of its paper
-// is four triangles, which are board or waste. Slits run along the squares' edges and diagonals.
+// Checks cutouts and slits against a model that's written from README.md and NOTES.md. Each square
+// of its paper is four triangles, which are board or waste. Slits run along the squares' edges and
+// diagonals.
 import graph { UnionFind }
 import random { Rng }
 import ./carton
 import ./fault { Fault }
+import ./testing { float, lines_in }
 
 // Spots are in quarters of a square. A triangle is known by a spot inside it.
 type Spot = (Int, Int)
@@ -277,27 +279,22 @@ fn Paper.inner(self, cuts: [Mark]) -> List<Spot> {
 
 // Returns the middles of the marks that a group's paths pass along, in order.
 fn Paper.read(self, svg: Str, group: Str, top_left: Spot) -> List<Spot> {
-  rest = svg.cut_text("<g id=\"{group}\"").1 else panic("the group is there")
+  (left, top) = top_left
+  lines = lines_in(svg, group, (x, y) => (left + quarters(x) - 20, top + 20 - quarters(y)))
+
   var middles = List<Spot>()
-  for line in rest.cut_text("</g>").0.lines() {
-    path = line.trim().strip_prefix("<path d=\"") else continue
-    var numbers =
-      path.cut('"').0.words().filter_map(word => word.to_float()).map(mm => quarters(mm))
-    if path.contains("Z") { numbers += [numbers[0], numbers[1]] }
-    spots = numbers.chunks(2).map(pair => (top_left.0 + pair[0] - 20, top_left.1 + 20 - pair[1]))
-    for i in 1..spots.size {
-      (from, to) = (spots[i - 1], spots[i])
-      passed = @marks.filter(mark => mark.is_on(from, to))
-      expect min(from, to) == passed.flat_map(mark => copy mark.ends[..]).min()
-      expect max(from, to) == passed.flat_map(mark => copy mark.ends[..]).max()
-      middles += passed.map(mark => mark.middle)
-    }
+  for (from, to) in lines {
+    passed = @marks.filter(mark => mark.is_on(from, to))
+    expect min(from, to) == passed.flat_map(mark => copy mark.ends[..]).min()
+    expect max(from, to) == passed.flat_map(mark => copy mark.ends[..]).max()
+    middles += passed.map(mark => mark.middle)
   }
 
   middles
 }
 
-fn quarters(mm: F64) -> Int {
+fn quarters(number: Str) -> Int {
+  mm = float(number)
   expect (4.0 * mm).round() == 4.0 * mm
   (4.0 * mm).to_int() else panic("it's a small number")
 }

@@ -1,6 +1,6 @@
 // Follows cartons with cutouts and slits from their text to the SVG.
 import ./carton
-import ./testing { paths, refusal }
+import ./testing { float, lines_in, paths, refusal }
 
 const card = `
   panel front { width: 60, height: 40 }
@@ -11,13 +11,9 @@ const card = `
 
 fn length(svg: Str, group: Str) -> Text {
   var total = 0.0
-  for path in paths(svg, group) {
-    var numbers = path.words().filter_map(word => word.to_float())
-    if path.ends_with("Z") { numbers += [numbers[0], numbers[1]] }
-    for i in 2..numbers.size by 2 {
-      (across, up) = (numbers[i] - numbers[i - 2], numbers[i + 1] - numbers[i - 1])
-      total += (across * across + up * up).sqrt()
-    }
+  for (from, to) in lines_in(svg, group, (x, y) => (float(x), float(y))) {
+    (across, up) = (to.0 - from.0, to.1 - from.1)
+    total += (across * across + up * up).sqrt()
   }
 
   total.to_fixed(3)

@@ -6,7 +6,7 @@ import ./carton
 import ./fault { Fault }
 import ./fraction { Fraction }
 import ./geometry { Segment }
-import ./testing { paths }
+import ./testing { lines_in }
 
 // All in millimeters from the top left corner of the page.
 type Line = (Place, Place)
@@ -43,16 +43,10 @@ fn written_picture(svg: Str) -> Picture {
 }
 
 fn written_lines(svg: Str, group: Str) -> List<Line> {
-  var lines = List<Line>()
-  for path in paths(svg, group) {
-    numbers = path.words().filter_map(word => Fraction.parse(word))
-    places = numbers.chunks(2).map(pair => Place { x: pair[0], y: pair[1] })
-    for i in 1..places.size { lines.push((places[i - 1], places[i])) }
-    if path.ends_with("Z") { lines.push((places[places.size - 1], places[0])) }
-  }
-
-  lines
+  lines_in(svg, group, (x, y) => Place { x: decimal(x), y: decimal(y) })
 }
+
+fn decimal(number: Str) -> Fraction { Fraction.parse(number) else panic("'{number}' is a number") }
 
 // Returns the different numbers that it has along one axis, in order.
 fn Picture.levels(self, coordinate: fn(Place) -> Fraction) -> List<Fraction> {
@@ -75,7 +69,7 @@ fn Picture.ranks(self, lines: [Line]) -> List<Text> {
 }
 
 fn expect_close(written: [Fraction], exact: [Fraction]) {
-  most = Fraction.parse("0.0000005") else panic("that's a number")
+  most = decimal("0.0000005")
   expect written.size == exact.size
   for i, number in written {
     expect not most.is_less_than(number.sub(exact[i]).greater(exact[i].sub(number)))

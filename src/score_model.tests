@@ -1,9 +1,9 @@
-// Checks scores against a model that's written from the ticket. It breaks a score wherever it meets
-// another line, and asks where the middle of each fragment lies. The coordinates are so small that
-// floats can tell that.
+// Checks scores against a model that's written from README.md and NOTES.md. It breaks a score
+// wherever it meets another line, and asks where the middle of each fragment lies. The coordinates
+// are so small that floats can tell that.
 import random { Rng }
 import ./carton
-import ./testing { paths, refusal }
+import ./testing { float, lines_in, refusal }
 
 type Spot = (F64, F64)
 type Line = (Spot, Spot)
@@ -146,7 +146,8 @@ test "scores and their faults are as the model has them" (seed: Int, side: Side)
   }
 
   svg = carton.draw(source)
-  drawn = paths(svg, "creases")[1..].flat_map(path => path.words().filter_map(w => w.to_float()))
+  creases = lines_in(svg, "creases", (x, y) => (float(x), float(y)))
+  drawn = creases[1..].flat_map(((from, to)) => [from.0, from.1, to.0, to.1])
   expect drawn.size == wanted.size
   for i, number in drawn { expect (number - wanted[i]).abs() < 0.0000005 + noise }
 

@@ -6,6 +6,7 @@ import random { Rng }
 import ./carton
 import ./fault { Fault }
 import ./polygons { Line, Spot, fragments, share_area, sides_of, square }
+import ./testing { float, lines_in }
 
 type Style = plain | taper | chamfer | round
 type Side = bottom | right | top | left
@@ -273,28 +274,14 @@ data Page { unit_mm: F64, left: Int, top: Int }
 
 // Takes off a margin, and expects what's left to be a whole number of units, to six places.
 fn Page.units(self, number: Str, margin_mm: F64) -> Int {
-  mm = (number.to_float() else panic("'{number}' is a number")) - margin_mm
+  mm = float(number) - margin_mm
   units = nearest(mm / @unit_mm)
   expect (F64(units) * @unit_mm - mm).abs() < 0.00000051
   units
 }
 
 fn Page.lines(self, svg: Str, group: Str) -> List<Line> {
-  rest = svg.cut_text("<g id=\"{group}\"").1 else panic("the group is there")
-  var lines = List<Line>()
-  for text in rest.cut_text("</g>").0.lines() {
-    path = text.trim().strip_prefix("<path d=\"M ") else continue
-    var spots = List<Spot>()
-    for pair in path.cut('"').0.trim_suffix(" Z").split_text(" L ") {
-      (x, some(y)) = pair.cut(' ') else panic("a point has two numbers")
-      spots.push((@left + @units(x, 5.0), @top - @units(y, 5.0)))
-    }
-
-    lines += sides_of(spots)
-      .first_items(if path.contains("Z") { spots.size } else { spots.size - 1 })
-  }
-
-  lines
+  lines_in(svg, group, (x, y) => (@left + @units(x, 5.0), @top - @units(y, 5.0)))
 }
 
 fn Carton.expect_drawn(self, numerator: Int, denominator: Int) {

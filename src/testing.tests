@@ -49,6 +49,47 @@ pub fn paths(svg: Str, group: Str) -> List<Text> {
     .filter_map(line => { copy (try line.trim().strip_prefix("<path d=\"")).cut('"').0 })
 }
 
+// Returns each straight line of a group's paths in order, including any that closes a path.
+// `read_point` is given a point's two numbers as they're written, so that a model can keep its own
+// geometry.
+pub fn lines_in<P: Copy + Owned>(
+  svg: Str,
+  group: Str,
+  read_point: fn(Str, Str) -> P,
+) -> List<(P, P)> {
+  var lines = List<(P, P)>()
+  for path in paths(svg, group) {
+    pairs = path.strip_prefix("M ") else panic("a path starts with a move")
+    var points = List<P>()
+    for pair in pairs.trim_suffix(" Z").split_text(" L ") {
+      (x, some(y)) = pair.cut(' ') else panic("a point has two numbers")
+      points.push(read_point(x, y))
+    }
+
+    if path.ends_with(" Z") { points.push(points[0]) }
+    for i in 1..points.size { lines.push((points[i - 1], points[i])) }
+  }
+
+  lines
+}
+
+pub fn float(number: Str) -> F64 { number.to_float() else panic("'{number}' is a number") }
+
+test "a path is read as its lines, and a closed one leads back to its start" {
+  svg = `
+    <g id="creases">
+      <path d="M 1 2 L 3 4"/>
+    </g>
+    <g id="cuts">
+      <path d="M 0 0 L 5.5 0 L 0 6 Z"/>
+    </g>
+    `
+  expect lines_in(svg, "creases", (x, y) => "{x},{y}").map(((from, to)) => "{from}-{to}")
+    == ["1,2-3,4"]
+  expect lines_in(svg, "cuts", (x, y) => "{x},{y}").map(((from, to)) => "{from}-{to}")
+    == ["0,0-5.5,0", "5.5,0-0,6", "0,6-0,0"]
+}
+
 pub fn segment(x1: Int, y1: Int, x2: Int, y2: Int) -> Segment {
   Segment { from: Point.of(x1, y1), to: Point.of(x2, y2) }
 }

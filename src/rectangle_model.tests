@@ -3,6 +3,7 @@
 // time.
 import ./carton
 import ./fault { Fault }
+import ./testing { lines_in }
 
 type Little = Int where 0 <= it <= 2
 type Quarter = Int where 0 <= it <= 3
@@ -131,26 +132,18 @@ fn Paper.cuts(self) -> List<Mark> {
 fn Paper.marks_in(self, svg: Str, group: Str) -> List<Mark> {
   left = @rectangles.map(piece => piece.across.0).min() else panic("there's a piece")
   top = @rectangles.map(piece => piece.up.1).max() else panic("there's a piece")
-  rest = svg.cut_text("<g id=\"{group}\"").1 else panic("the group is there")
+  lines = lines_in(svg, group, (x, y) => (whole(x) - 5 + left, top + 5 - whole(y)))
 
   var marks = List<Mark>()
-  for line in rest.cut_text("</g>").0.lines() {
-    path = line.trim().strip_prefix("<path d=\"") else continue
-    var numbers = path.cut('"').0.words().filter_map(word => word.to_int())
-    if path.contains("Z") { numbers += [numbers[0], numbers[1]] }
-    points = List.filled_by(
-      numbers.size / 2,
-      i => (numbers[2 * i] - 5 + left, top + 5 - numbers[2 * i + 1]),
-    )
-    for i in 1..points.size {
-      ((x1, y1), (x2, y2)) = (points[i - 1], points[i])
-      for x in min(x1, x2)..max(x1, x2) { marks.push((2 * x + 1, y1 + y2)) }
-      for y in min(y1, y2)..max(y1, y2) { marks.push((x1 + x2, 2 * y + 1)) }
-    }
+  for ((x1, y1), (x2, y2)) in lines {
+    for x in min(x1, x2)..max(x1, x2) { marks.push((2 * x + 1, y1 + y2)) }
+    for y in min(y1, y2)..max(y1, y2) { marks.push((x1 + x2, 2 * y + 1)) }
   }
 
   marks
 }
+
+fn whole(number: Str) -> Int { number.to_int() else panic("'{number}' is a whole number") }
 
 fn starts_line(source: Str, at: Size, line: Int) -> Bool {
   source[..at].count("\n") + 1 == line and source[..at].ends_with("\n")
