@@ -3,18 +3,16 @@ part proofs/blank
 
 import big { Integer }
 import ./bits { Loop }
-import ./border { Place }
-import ./clip { Clip }
-import ./design { Design, Feature, Piece }
-import ./fault { Fault }
+import ./clearance { spares_creases, spares_scores }
+import ./clip { Clip, clip_all, refuse_repeated_scores }
+import ./design { Design }
 import ./fraction { Fraction }
 import ./geometry { Fold, Point, Segment }
-import ./origin { Origin }
 import ./outline { Outline }
-import ./region { Region, encloses }
+import ./region { Region }
 import ./sheet { Sheet, none_repeat }
 import ./step as steps { Step }
-import ./track { Tracked }
+import ./border
 
 // Slanted lines may cross between the sheet's steps, so each of those is `scale` steps here.
 // `borders` has the lines around each piece's board, including its slits and its folds.
@@ -66,7 +64,7 @@ pub fn Blank.new(design: Design, sheet: Sheet) -> Blank {
   }
 
   clips = clip_all(design, sheet)
-  for i in 0..design.features.size { refuse_misplaced(i, clips, design, sheet) }
+  clearance.check_features(clips, design, sheet)
 
   boards = carve_all(design, sheet)
   scale = common_scale(boards, clips)
@@ -96,61 +94,6 @@ spec fn goes_around(lines: [Segment], corners: [Point], scale: Integer) -> Bool 
     next = corners[if i + 1 == corners.size { 0 } else { i + 1 }]
     is_scaled(line, Segment { from: corners[i], to: next }, scale)
   }
-}
-
-// Whether the feature has at most one point of each of its piece's creases.
-spec fn spares_creases(position: Int, design: Design, sheet: Sheet) -> Bool {
-  feature = design.features.get(position) else return false
-  outline = sheet.features.get(position) else return false
-  every i, crease in design.creases {
-    (crease.first.piece != feature.piece and crease.second.piece != feature.piece)
-      or (i < sheet.folds.size and only_touches(outline, sheet.folds[i]))
-  }
-}
-
-spec fn only_touches(outline: Outline, fold: Segment) -> Bool {
-  every a: Fraction {
-    every b: Fraction {
-      not (a.is_below(b)
-        and encloses(outline.corners, fold, a)
-        and encloses(outline.corners, fold, b))
-    }
-  }
-}
-
-// Whether the feature has at most one point of each of its piece's scores, within that piece.
-spec fn spares_scores(position: Int, design: Design, sheet: Sheet) -> Bool {
-  feature = design.features.get(position) else return false
-  outline = sheet.features.get(position) else return false
-  piece = sheet.outlines.get(feature.piece) else return false
-  every i, score in design.scores {
-    score.piece != feature.piece
-      or (i < sheet.scores.size and only_touches_within(outline, sheet.scores[i], piece))
-  }
-}
-
-spec fn only_touches_within(outline: Outline, line: Segment, piece: Outline) -> Bool {
-  every a: Fraction {
-    every b: Fraction {
-      not (a.is_below(b)
-        and encloses(outline.corners, line, a)
-        and encloses(outline.corners, line, b)
-        and encloses(piece.corners, line, a)
-        and encloses(piece.corners, line, b))
-    }
-  }
-}
-
-spec fn are_clips_of(clips: [Clip], design: Design, sheet: Sheet) -> Bool {
-  clips.size == design.scores.size and every i, clip in clips { clip.is_of(i, design, sheet) }
-}
-
-fn clip_all(design: Design, sheet: Sheet) -> List<Clip> {
-  claim if succeeds { are_clips_of(result, design, sheet) }
-
-  var clips = List<Clip>()
-  for i in 0..design.scores.size { clips.push(Clip(i, design, sheet)) }
-  clips
 }
 
 fn carve_all(design: Design, sheet: Sheet) -> List<Board> {
@@ -197,53 +140,6 @@ fn scaled_folds(sheet: Sheet, scale: Integer) -> List<Fold> {
 
   // allow(slow-guard): it's two comparisons for each crease.
   sheet.folds.map(fold => fold.scaled(scale))
-}
-
-// The scores have been trimmed, so it doesn't matter where they ran beyond their pieces.
-fn refuse_repeated_scores(design: Design, scores: [Segment]) {
-  claim if succeeds {
-    every step: Step { step.times_on(scores) <= 1 }
-  }
-
-  lines = scores.map(score => Tracked(score))
-  for later, line in lines {
-    invariant every step: Step { step.times_on(scores[..later]) <= 1 }
-
-    earlier = lines[..later].find_where(other => other.runs_along(line)) else continue
-    notes = design.scores[earlier].origin.notes("that one is declared here")
-    fail design.scores[later].origin.fault("this crease runs along another one", notes)
-  }
-}
-
-fn refuse_misplaced(position: Size, clips: [Clip], design: Design, sheet: Sheet) {
-  proved require are_clips_of(clips, design, sheet)
-  claim if succeeds { spares_creases(position, design, sheet) }
-  claim if succeeds { spares_scores(position, design, sheet) }
-
-  proof fraction.are_ordered()
-  (feature, outline) = (design.features[position], sheet.features[position])
-  (piece, region) = (design.pieces[feature.piece], Region(outline))
-  for i, crease in design.creases {
-    if crease.first.piece != feature.piece and crease.second.piece != feature.piece { continue }
-    contact = region.contact(sheet.folds[i]) else continue
-    if contact.interval.has_length() { fail spoiled_crease(feature, piece, crease.origin) }
-  }
-
-  for i, score in design.scores {
-    if score.piece == feature.piece and clips[i].is_cut_by(region) {
-      fail spoiled_crease(feature, piece, score.origin)
-    }
-  }
-
-  if outline.is_clear_of(sheet.outlines[feature.piece]) {
-    message = "this {feature.noun()} never reaches inside {piece.title()}"
-    fail feature.origin.fault(message, piece.declaration())
-  }
-}
-
-fn spoiled_crease(feature: Feature, piece: Piece, crease: Origin) -> Fault {
-  message = "this {feature.noun()} would cut away part of a crease of {piece.title()}"
-  feature.origin.fault(message, crease.notes("the crease is declared here"))
 }
 
 // `owned` has the positions of the piece's features.

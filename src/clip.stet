@@ -1,4 +1,5 @@
-// Trims a score to its piece's outline. Every piece is convex, so one straight stretch is left.
+// Trims each score to its piece's outline, and refuses one that misses the piece or repeats
+// another. Every piece is convex, so one straight stretch is left.
 part proofs/clip
 
 import big { Integer }
@@ -9,6 +10,8 @@ import ./geometry { Point, Segment }
 import ./outline { Outline }
 import ./region { Interval, Region, encloses }
 import ./sheet { Sheet }
+import ./step as steps { Step }
+import ./track { Tracked }
 
 // `line` is the whole score on the sheet, and `inside` is the part of it that's on its piece.
 pub data Clip { line: Segment, inside: Interval }
@@ -88,4 +91,32 @@ fn point_on(line: Segment, along: Fraction, scale: Integer) -> Point {
   proof stays_along(point.x, place.x, line.from.x.value(), line.to.x.value(), along, scale.value())
   proof stays_along(point.y, place.y, line.from.y.value(), line.to.y.value(), along, scale.value())
   point
+}
+
+pub spec fn are_clips_of(clips: [Clip], design: Design, sheet: Sheet) -> Bool {
+  clips.size == design.scores.size and every i, clip in clips { clip.is_of(i, design, sheet) }
+}
+
+pub fn clip_all(design: Design, sheet: Sheet) -> List<Clip> {
+  claim if succeeds { are_clips_of(result, design, sheet) }
+
+  var clips = List<Clip>()
+  for i in 0..design.scores.size { clips.push(Clip(i, design, sheet)) }
+  clips
+}
+
+// The scores have been trimmed, so it doesn't matter where they ran beyond their pieces.
+pub fn refuse_repeated_scores(design: Design, scores: [Segment]) {
+  claim if succeeds {
+    every step: Step { step.times_on(scores) <= 1 }
+  }
+
+  lines = scores.map(score => Tracked(score))
+  for later, line in lines {
+    invariant every step: Step { step.times_on(scores[..later]) <= 1 }
+
+    earlier = lines[..later].find_where(other => other.runs_along(line)) else continue
+    notes = design.scores[earlier].origin.notes("that one is declared here")
+    fail design.scores[later].origin.fault("this crease runs along another one", notes)
+  }
 }
