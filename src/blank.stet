@@ -2,17 +2,14 @@
 part proofs/blank
 
 import big { Integer }
-import ./bits { Loop }
+import ./board as carving { Board, carve_all, goes_around, has_features }
 import ./clearance { spares_creases, spares_scores }
 import ./clip { Clip, clip_all, refuse_repeated_scores }
 import ./design { Design }
 import ./fraction { Fraction }
-import ./geometry { Fold, Point, Segment }
-import ./outline { Outline }
-import ./region { Region }
+import ./geometry { Fold, Point, Segment, is_scaled }
 import ./sheet { Sheet, none_repeat }
 import ./step as steps { Step }
-import ./border
 
 // Slanted lines may cross between the sheet's steps, so each of those is `scale` steps here.
 // `borders` has the lines around each piece's board, including its slits and its folds.
@@ -28,9 +25,6 @@ pub type Blank {
   claim @scale.value() > 0
   claim every step: Step { step.times_on(@folds) <= 1 }
   claim every step: Step { step.times_on(@scores) <= 1 }
-
-// A piece with features is the loops around the one bit that's left of it.
-type Board = whole | carved(List<Loop>)
 
 pub fn Blank.new(design: Design, sheet: Sheet) -> Blank {
   claim if succeeds {
@@ -80,43 +74,6 @@ pub fn Blank.new(design: Design, sheet: Sheet) -> Blank {
   }
 }
 
-spec fn has_features(piece: Int, design: Design) -> Bool {
-  any feature in design.features { feature.piece == piece }
-}
-
-spec fn is_scaled(large: Segment, small: Segment, scale: Integer) -> Bool {
-  large.from.spot() == small.from.spot().times(scale.value())
-    and large.to.spot() == small.to.spot().times(scale.value())
-}
-
-spec fn goes_around(lines: [Segment], corners: [Point], scale: Integer) -> Bool {
-  lines.size == corners.size and every i, line in lines {
-    next = corners[if i + 1 == corners.size { 0 } else { i + 1 }]
-    is_scaled(line, Segment { from: corners[i], to: next }, scale)
-  }
-}
-
-fn carve_all(design: Design, sheet: Sheet) -> List<Board> {
-  claim if succeeds {
-    result.size == design.pieces.size
-      and every piece, board in result { board is :whole or has_features(piece, design) }
-  }
-
-  var owned = List.filled(design.pieces.size, List<Size>())
-  for i, feature in design.features {
-    invariant every piece, positions in owned {
-      positions.is_empty() or has_features(piece, design)
-    }
-
-    owned[feature.piece].push(i)
-  }
-
-  var boards = List<Board>()
-  for piece, positions in owned { boards.push(carve(piece, positions, design, sheet)) }
-
-  boards
-}
-
 fn all_borders(boards: [Board], sheet: Sheet, scale: Integer) -> List<List<Segment>> {
   claim result.size == boards.size
   claim every i, board in boards {
@@ -140,33 +97,6 @@ fn scaled_folds(sheet: Sheet, scale: Integer) -> List<Fold> {
 
   // allow(slow-guard): it's two comparisons for each crease.
   sheet.folds.map(fold => fold.scaled(scale))
-}
-
-// `owned` has the positions of the piece's features.
-fn carve(position: Size, owned: [Size], design: Design, sheet: Sheet) -> Board {
-  claim if owned.is_empty() { succeeds and result is :whole }
-
-  if owned.is_empty() { return :whole }
-
-  region = Region(sheet.outlines[position])
-  features = owned.map(i => Region(sheet.features[i]))
-  loops = bits.loops(border.trace(region, features))
-  count = loops.count(each_loop => not each_loop.is_hole())
-  if count == 1 { return :carved(loops) }
-
-  (blamed, outcome, role) = if count == 0 {
-    (bits.find_remover(region, features), "is cut away altogether", "removes some or all of it")
-  } else {
-    (
-      bits.find_breaker(loops, region, features),
-      "would fall into {count} bits",
-      "borders the break",
-    )
-  }
-
-  (piece, feature) = (design.pieces[position], design.features[owned[blamed]])
-  notes = feature.origin.notes("this {feature.noun()} {role}")
-  fail piece.origin.fault("{piece.title()} {outcome}", notes)
 }
 
 // Returns the least number that makes every corner of a border, and end of a clip, whole.
@@ -196,25 +126,4 @@ fn common_multiple(scale: Integer, coordinate: Fraction) -> Integer {
   claim if scale.value() > 0 { result.value() > 0 }
 
   scale.mul(Fraction.ratio(scale, coordinate.denominator).denominator)
-}
-
-fn Board.border(self, outline: Outline, scale: Integer) -> List<Segment> {
-  claim if self is :whole { goes_around(result, outline.corners, scale) }
-
-  match self {
-    :whole => outline.edges().map(edge => edge.scaled(scale))
-    :carved(loops) => loops.flat_map(each_loop => {
-      each_loop.stretches.map(stretch => Segment {
-        from: stretch.from.scaled(scale),
-        to: stretch.to.scaled(scale),
-      })
-    })
-  }
-}
-
-fn Board.inner_points(self, scale: Integer) -> List<Point> {
-  :carved(loops) = self else return []
-  loops
-    .filter(each_loop => each_loop.is_hole())
-    .flat_map(hole => hole.stretches.map(stretch => stretch.from.scaled(scale)))
 }

@@ -33,6 +33,11 @@ pub spec fn Span.is_edge_of(self, corners: [Point]) -> Bool {
   }
 }
 
+pub spec fn is_scaled(large: Segment, small: Segment, scale: Integer) -> Bool {
+  large.from.spot() == small.from.spot().times(scale.value())
+    and large.to.spot() == small.to.spot().times(scale.value())
+}
+
 pub proof fn Point.equals_by_spot(self, other: Point) {
   claim (self == other) == (@spot() == other.spot())
 
