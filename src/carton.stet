@@ -14,6 +14,6 @@ pub fn draw(source: Str, settings: [Text] = []) -> Text {
   overrides.apply(overrides.parse(settings), edit declarations)
 
   carton = expansion.evaluate(declarations)
-  grid = Grid.fitting(carton)
-  svg.write(Drawing(Blank(carton, Sheet(carton, grid))), grid)
+  sheet = Sheet(carton, Grid.fitting(carton))
+  svg.write(Drawing(Blank(carton, sheet)))
 }

@@ -1,16 +1,16 @@
 // Decides where the knife goes: along the border of all the board, except where there's a crease.
-import big { Integer }
 import ./blank { Blank }
+import ./fine_grid { FineGrid }
 import ./geometry { Fold, Point, Segment }
 import ./step as steps { Step }
 import ./track as straight { Track, Tracked }
 
-// `creases` has those that join pieces. `scores`, `scale` and `inner_points` are the blank's.
+// `creases` has those that join pieces. `scores`, `grid` and `inner_points` are the blank's.
 pub type Drawing {
   pub readonly cuts: List<Segment>,
   pub readonly creases: List<Fold>,
   pub readonly scores: List<Segment>,
-  pub readonly scale: Integer,
+  pub readonly grid: FineGrid,
   pub readonly inner_points: Set<Point>,
 }
   // No part of a crease is ever cut.
@@ -24,7 +24,7 @@ pub type Drawing {
 pub fn Drawing.new(blank: Blank) -> Drawing {
   claim result.creases == blank.folds
     and result.scores == blank.scores
-    and result.scale == blank.scale
+    and result.grid == blank.grid
 
   // Every border that isn't a crease is cut, and nothing else is.
   claim every step: Step {
@@ -43,7 +43,7 @@ pub fn Drawing.new(blank: Blank) -> Drawing {
     cuts,
     creases: blank.folds,
     scores: blank.scores,
-    scale: blank.scale,
+    grid: blank.grid,
     inner_points: blank.inner_points,
   }
 }

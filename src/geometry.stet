@@ -1,4 +1,4 @@
-// Points and segments, in whole steps of a carton's grid. x runs to the right, and y runs up.
+// Points and segments, in whole steps of a grid. x runs to the right, and y runs up.
 import big { Integer }
 
 pub data Point { x: Integer, y: Integer }

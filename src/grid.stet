@@ -1,5 +1,6 @@
 // Each carton gets a grid that's fine enough for all of its lengths to be whole numbers of steps.
-// So the geometry never rounds, and "touches" and "overlaps" are told apart exactly.
+// So the geometry never rounds, and "touches" and "overlaps" are told apart exactly. The sheet is
+// laid out on this grid, and the blank and the drawing are on a finer one, in fine_grid.stet.
 part proofs/grid
 
 import big { Integer }

@@ -13,8 +13,9 @@ type Line = (Place, Place)
 data Picture { creases: List<Line>, cuts: List<Line> }
 
 fn exact_picture(source: Str) -> Picture {
-  (exact, grid) = (testing.drawing_of(source), testing.design_and_grid(source).1)
-  (steps_per_mm, margin) = (grid.steps(Fraction.whole(1)).mul(exact.scale), Fraction.whole(5))
+  exact = testing.drawing_of(source)
+  steps_per_mm = exact.grid.coarse.steps(Fraction.whole(1)).mul(exact.grid.scale)
+  margin = Fraction.whole(5)
 
   var low = exact.cuts[0].from, high = low
   for cut in exact.cuts {

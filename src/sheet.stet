@@ -9,6 +9,7 @@ import ./step as steps { Step }
 // Each list is in the design's order. The outlines are of whole pieces, before anything is cut out,
 // and the scores are as declared, so they may run beyond their pieces.
 pub type Sheet {
+  pub readonly grid: Grid,
   pub readonly outlines: List<Outline>,
   pub readonly folds: List<Fold>,
   pub readonly scores: List<Segment>,
@@ -49,7 +50,7 @@ pub fn Sheet.new(design: Design, grid: Grid) -> Sheet {
     result.outlines.size == design.pieces.size and result.folds.size == design.creases.size
   }
 
-  claim if succeeds { result.layout().is_of(design, grid) }
+  claim if succeeds { result.grid == grid and result.layout().is_of(design, grid) }
 
   // No crease is scored in the waste, across a piece's face, or between edges that don't match.
   claim if succeeds {
@@ -70,7 +71,7 @@ pub fn Sheet.new(design: Design, grid: Grid) -> Sheet {
 
   refuse_repeated_creases(design, unfolded.folds)
   features = unfolded.features.map(corners => Outline(corners))
-  Sheet { outlines, folds: unfolded.folds, scores: unfolded.scores, features }
+  Sheet { grid, outlines, folds: unfolded.folds, scores: unfolded.scores, features }
 }
 
 // A line that's scored twice may crack.

@@ -2,23 +2,22 @@
 import big { Integer }
 import markup
 import ./drawing as drawings { Drawing }
-import ./fraction { Fraction }
+import ./fraction
 import ./geometry { Point, Segment }
-import ./grid { Grid }
 
 const margin_mm = 5
 
 // `low` and `high` are the page's bottom left and top right corners, in the drawing's steps.
 data Page { steps_per_mm: Integer, places: Size, low: Point, high: Point }
 
-fn Page.around(drawing: Drawing, grid: Grid) -> Page {
+fn Page.around(drawing: Drawing) -> Page {
   var low = drawing.cuts[0].from, high = low
   for cut in drawing.cuts {
     low = low.lowest(cut.from).lowest(cut.to)
     high = high.highest(cut.from).highest(cut.to)
   }
 
-  steps_per_mm = grid.steps(Fraction.whole(1)).mul(drawing.scale)
+  steps_per_mm = drawing.grid.steps_per_mm()
   margin = steps_per_mm.mul_int(margin_mm)
   diagonal = Point { x: margin, y: margin }
   places = places_needed(drawing, steps_per_mm)
@@ -56,7 +55,7 @@ fn Page.rounded(self, point: Point) -> Point {
 // decides the number of places.
 fn places_needed(drawing: Drawing, steps_per_mm: Integer) -> Size {
   groups: List<[Segment]> = [drawing.cuts[..], drawing.creases[..], drawing.scores[..]]
-  gap = least_gap(groups, drawing.scale)
+  gap = least_gap(groups, drawing.grid.scale)
   fraction.places_for(steps_per_mm.div_rounded(gap, :floor) else panic("a gap isn't zero"))
 }
 
@@ -110,8 +109,8 @@ fn Page.path(self, points: [Point]) -> Html {
 
 // The creases come first, since a machine has to score the board while the sheet still holds it.
 // So do the inner cuts. They meet no others, so a stroke that starts on one has only those.
-pub fn write(drawing: Drawing, grid: Grid) -> Text {
-  page = Page.around(drawing, grid)
+pub fn write(drawing: Drawing) -> Text {
+  page = Page.around(drawing)
   size = page.high.sub(page.low)
   (width, height) = (page.mm(size.x), page.mm(size.y))
   creases = drawing.creases.map(crease => page.path([crease.from, crease.to]))
