@@ -8,7 +8,7 @@ test "strokes have each cut exactly once" (
     .filter(cut => cut.from != cut.to)
 
   var drawn = List<Segment>()
-  for points in strokes(cuts) {
+  for points in chain(cuts) {
     for i in 1..points.size {
       drawn.push(Segment { from: points[i - 1], to: points[i] }.forward())
     }
