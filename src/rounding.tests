@@ -5,7 +5,6 @@ import ./border { Place }
 import ./carton
 import ./fault { Fault }
 import ./fraction { Fraction }
-import ./geometry { Segment }
 import ./testing { lines_in }
 
 // All in millimeters from the top left corner of the page.
