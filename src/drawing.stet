@@ -5,26 +5,24 @@ import ./geometry { Fold, Point, Segment }
 import ./step as steps { Step }
 import ./track as straight { Track, Tracked }
 
-// `creases` has those that join pieces. `scores`, `grid` and `inner_points` are the blank's.
+// All but the cuts are the blank's. The folds and the scores together are the SVG's creases.
 pub type Drawing {
   pub readonly cuts: List<Segment>,
-  pub readonly creases: List<Fold>,
+  pub readonly folds: List<Fold>,
   pub readonly scores: List<Segment>,
   pub readonly grid: FineGrid,
   pub readonly inner_points: Set<Point>,
 }
   // No part of a crease is ever cut.
-  claim every step: Step { not (step.is_on_any(@cuts) and step.is_on_any(@creases)) }
+  claim every step: Step { not (step.is_on_any(@cuts) and step.is_on_any(@folds)) }
   claim every step: Step { not (step.is_on_any(@cuts) and step.is_on_any(@scores)) }
   // Nothing is cut twice, or scored twice.
   claim every step: Step {
-    step.times_on(@cuts) <= 1 and step.times_on(@creases) + step.times_on(@scores) <= 1
+    step.times_on(@cuts) <= 1 and step.times_on(@folds) + step.times_on(@scores) <= 1
   }
 
 pub fn Drawing.new(blank: Blank) -> Drawing {
-  claim result.creases == blank.folds
-    and result.scores == blank.scores
-    and result.grid == blank.grid
+  claim result.folds == blank.folds and result.scores == blank.scores and result.grid == blank.grid
 
   // Every border that isn't a crease is cut, and nothing else is.
   claim every step: Step {
@@ -41,7 +39,7 @@ pub fn Drawing.new(blank: Blank) -> Drawing {
 
   Drawing {
     cuts,
-    creases: blank.folds,
+    folds: blank.folds,
     scores: blank.scores,
     grid: blank.grid,
     inner_points: blank.inner_points,
@@ -74,7 +72,7 @@ fn all_edges(borders: [List<Segment>]) -> List<Segment> {
   borders.flat_map(border => border)
 }
 
-// Joins edges that run along each other, so that the slit between touching pieces is cut once.
+// Joins edges that run along each other, so that touching pieces are parted by one cut.
 fn merge(edges: [Segment]) -> List<Segment> {
   claim every step: Step { step.is_on_any(result) == step.is_on_any(edges) }
   claim every step: Step { step.times_on(result) <= 1 }

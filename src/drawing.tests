@@ -10,11 +10,11 @@ test "a wall is cut on both sides of a narrower flap's crease" {
     flap tab { width: 3, height: 1 }
     crease wall.top inset [1, 2] to tab.bottom
     `)
-  expect listed(drawing.creases) == "4,2-1,2"
+  expect listed(drawing.folds) == "4,2-1,2"
   expect listed(drawing.cuts) == "0,0-0,2 0,0-6,0 0,2-1,2 1,2-1,3 1,3-4,3 4,2-4,3 4,2-6,2 6,0-6,2"
 }
 
-test "flaps that touch are parted by one slit, which stops at the crease below it" {
+test "flaps that touch are parted by one cut, which stops at the crease below it" {
   drawing = drawing_of(`
     panel a { width: 2, height: 2 }
     panel b { width: 2, height: 2 }
@@ -24,7 +24,7 @@ test "flaps that touch are parted by one slit, which stops at the crease below i
     crease a.top to short.bottom
     crease b.top to tall.bottom
     `)
-  expect listed(drawing.creases) == "2,0-2,2 2,2-0,2 4,2-2,2"
+  expect listed(drawing.folds) == "2,0-2,2 2,2-0,2 4,2-2,2"
   expect listed(drawing.cuts) == "0,0-0,3 0,0-4,0 0,3-2,3 2,2-2,5 2,5-4,5 4,0-4,5"
 }
 
@@ -44,7 +44,7 @@ test "slanted edges of different lengths are merged, at any slope" {
   expect merge([short, long]) == [long.reversed()]
 }
 
-test "mitred flaps of different heights are parted by one slit" {
+test "mitred flaps of different heights are parted by one cut" {
   drawing = drawing_of(`
     panel base { width: 4, height: 4 }
     panel back { width: 4, height: 6 }

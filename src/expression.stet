@@ -4,7 +4,7 @@ import ./fault { Fault }
 import ./fraction { Fraction }
 import ./tokens { Name, Tokens }
 
-// How long a numerator or a denominator may be, after each step of a formula.
+// How long a numerator or a denominator may be, after each operation in a formula.
 const max_digits = 1000
 const least_too_long = Nat.from_u64(10).pow(max_digits)
 
@@ -18,7 +18,7 @@ table Operator | symbol: Str | outcome: Str {
 type Function = min | max
 
 // An operator and its right operand.
-data Step { at: Size, operator: Operator, operand: Expression }
+data Operation { at: Size, operator: Operator, operand: Expression }
 
 // What a formula can read: a value, or a piece's size.
 pub type Reference = value(Name) | width(Name) | height(Name)
@@ -28,7 +28,7 @@ pub type Expression =
   | number(Fraction)
   | reference(Reference)
   | negated(Expression)
-  | chain(Expression, List<Step>)
+  | chain(Expression, List<Operation>)
   | call(Function, Expression, List<Expression>)
 
 pub fn parse(edit tokens: Tokens) -> Expression {
@@ -39,22 +39,22 @@ pub fn parse(edit tokens: Tokens) -> Expression {
 
 fn parse_sum(edit tokens: Tokens) -> Expression {
   first = parse_product(edit tokens)
-  var steps = List<Step>()
+  var operations = List<Operation>()
   while eat_operator(edit tokens, [:add, :subtract]) is some((at, operator)) {
-    steps.push(Step { at, operator, operand: parse_product(edit tokens) })
+    operations.push(Operation { at, operator, operand: parse_product(edit tokens) })
   }
 
-  if steps.is_empty() { first } else { :chain(first, steps) }
+  if operations.is_empty() { first } else { :chain(first, operations) }
 }
 
 fn parse_product(edit tokens: Tokens) -> Expression {
   first = parse_factor(edit tokens)
-  var steps = List<Step>()
+  var operations = List<Operation>()
   while eat_operator(edit tokens, [:multiply, :divide]) is some((at, operator)) {
-    steps.push(Step { at, operator, operand: parse_factor(edit tokens) })
+    operations.push(Operation { at, operator, operand: parse_factor(edit tokens) })
   }
 
-  if steps.is_empty() { first } else { :chain(first, steps) }
+  if operations.is_empty() { first } else { :chain(first, operations) }
 }
 
 fn eat_operator(edit tokens: Tokens, operators: [Operator]) -> (Size, Operator)? {
@@ -116,9 +116,12 @@ pub fn Expression.evaluate(self, value_of: fn(Reference) -> Fraction fails Fault
     :number(number) => number
     :reference(reference) => value_of(reference)
     :negated(inner) => inner.evaluate(value_of).neg()
-    :chain(first, steps) => {
+    :chain(first, operations) => {
       var value = first.evaluate(value_of)
-      for step in steps { value = step.apply(value, step.operand.evaluate(value_of)) }
+      for operation in operations {
+        value = operation.apply(value, operation.operand.evaluate(value_of))
+      }
+
       value
     }
     :call(function, first, rest) => {
@@ -129,7 +132,7 @@ pub fn Expression.evaluate(self, value_of: fn(Reference) -> Fraction fails Fault
   }
 }
 
-fn Step.apply(self, left: Fraction, right: Fraction) -> Fraction {
+fn Operation.apply(self, left: Fraction, right: Fraction) -> Fraction {
   value = match @operator {
     :add => left.add(right)
     :subtract => left.sub(right)

@@ -50,7 +50,7 @@ type Axis = x | y
 
 // Returns each different coordinate that a line ends at.
 fn sorted_coordinates(drawing: Drawing, axis: Axis) -> List<Integer> {
-  all_lines: List<[Segment]> = [drawing.cuts[..], drawing.creases[..], drawing.scores[..]]
+  all_lines: List<[Segment]> = [drawing.cuts[..], drawing.folds[..], drawing.scores[..]]
   var coordinates = List<Integer>()
   for lines in all_lines {
     for line in lines {

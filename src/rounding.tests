@@ -23,7 +23,7 @@ fn exact_picture(source: Str) -> Picture {
   }
 
   var lines = List<Line>()
-  groups: List<[Segment]> = [exact.cuts[..], exact.creases[..], exact.scores[..]]
+  groups: List<[Segment]> = [exact.cuts[..], exact.folds[..], exact.scores[..]]
   for group in groups {
     for line in group {
       ends = [line.from, line.to][..].map(point => Place {

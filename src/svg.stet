@@ -12,7 +12,7 @@ pub fn write(drawing: Drawing) -> Text {
   page = Page.around(drawing)
   rounding = Rounding(drawing, page)
   (width, height) = (rounding.mm(page.size().x), rounding.mm(page.size().y))
-  creases = drawing.creases.map(crease => path([crease.from, crease.to], page, rounding))
+  creases = drawing.folds.map(fold => path([fold.from, fold.to], page, rounding))
     + drawing.scores.map(score => path([score.from, score.to], page, rounding))
   cuts = strokes.chain(drawing.cuts)
     .sorted_by(points => not drawing.inner_points.has(points[0]))
