@@ -70,11 +70,11 @@ pub fn check_features(clips: [Clip], design: Design, sheet: Sheet) {
     }
   }
 
-  for i in 0..design.features.size {
-    region = Region(sheet.features[i])
+  for i, feature in design.features {
+    (region, piece_outline) = (Region(sheet.features[i]), sheet.outlines[feature.piece])
     refuse_spoiled_creases(i, region, design, sheet)
     refuse_spoiled_scores(i, region, clips, design, sheet)
-    refuse_outside_piece(i, design, sheet)
+    refuse_outside_piece(feature, region.outline, design.pieces[feature.piece], piece_outline)
   }
 }
 
@@ -102,6 +102,7 @@ fn refuse_spoiled_scores(
   sheet: Sheet,
 ) {
   proved require is_region_of(region, position, sheet), are_clips_of(clips, design, sheet)
+  proved require design.features.get(position) is some(own) and own.piece < sheet.outlines.size
   claim if succeeds { spares_scores(position, design, sheet) }
 
   feature = design.features[position]
@@ -117,10 +118,8 @@ fn spoiled_crease(feature: Feature, piece: Piece, crease: Origin) -> Fault {
   feature.origin.fault(message, crease.notes("the crease is declared here"))
 }
 
-fn refuse_outside_piece(position: Size, design: Design, sheet: Sheet) {
-  feature = design.features[position]
-  if sheet.features[position].is_clear_of(sheet.outlines[feature.piece]) {
-    piece = design.pieces[feature.piece]
+fn refuse_outside_piece(feature: Feature, outline: Outline, piece: Piece, piece_outline: Outline) {
+  if outline.is_clear_of(piece_outline) {
     message = "this {feature.noun()} never reaches inside {piece.title()}"
     fail feature.origin.fault(message, piece.declaration())
   }
