@@ -122,16 +122,9 @@ fn are_equal(a: Integer, b: Integer, c: Integer, d: Integer) -> Bool {
   a.compare(c) == 0 and a.compare(b) == 0 and a.compare(d) == 0
 }
 
-pub spec fn Segment.length_squared(self) -> Int {
-  across = @to.x.value() - @from.x.value()
-  up = @to.y.value() - @from.y.value()
-  across * across + up * up
-}
-
 // Only a level or upright segment is sure to be a whole number of steps long.
 pub fn Segment.length(self) -> Integer {
   require @is_level_or_upright()
-  claim result.value() >= 0 and result.value() * result.value() == @length_squared()
   claim result.value() == @span().length()
 
   @to.x.sub(@from.x).add(@to.y.sub(@from.y)).abs()

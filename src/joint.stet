@@ -20,10 +20,10 @@ pub spec fn Hinge.is_at(self, edge: Edge, design: Design, grid: Grid) -> Bool {
 }
 
 pub type Joint { pub readonly first: Hinge, pub readonly second: Hinge }
-  claim @first.line.length_squared() == @second.line.length_squared()
+  claim @first.line.is_level_or_upright() and @second.line.is_level_or_upright()
+  claim @first.line.span().length() == @second.line.span().length()
 
 fn Joint.of(first: Hinge, second: Hinge) -> Joint? {
-  claim (result is none) == (first.line.length_squared() != second.line.length_squared())
   claim (result is none) == (first.line.span().length() != second.line.span().length())
   claim if result is some(joint) { joint.first == first and joint.second == second }
 

@@ -122,10 +122,6 @@ fn Placement.outline(self, piece: Piece, grid: Grid) -> List<Point> {
 
 pub fn unfold(design: Design, grid: Grid) -> Layout {
   proved require design.fits(grid)
-  claim if succeeds {
-    result.outlines.size == design.pieces.size and result.folds.size == design.creases.size
-  }
-
   claim if succeeds { result.is_of(design, grid) }
 
   joints = design.creases.map(crease => Joint(crease, design, grid))

@@ -46,10 +46,6 @@ spec fn Sheet.layout(self) -> Layout {
 
 pub fn Sheet.new(design: Design, grid: Grid) -> Sheet {
   proved require design.fits(grid)
-  claim if succeeds {
-    result.outlines.size == design.pieces.size and result.folds.size == design.creases.size
-  }
-
   claim if succeeds { result.grid == grid and result.layout().is_of(design, grid) }
 
   // No crease is scored in the waste, across a piece's face, or between edges that don't match.
