@@ -1,8 +1,9 @@
 # Notes
 
 ## Rules that must always hold
-1. A crease never comes out as a cut, not even in part. Every other border of the remaining board is
-   cut once, even where two pieces touch, as is every slit through it, and nothing else is cut.
+1. A crease never comes out as a cut, not even in part. Every border of the remaining board that
+   isn't a crease is cut once, even where two pieces touch. So is every slit through the board, and
+   nothing else is cut.
 2. The edges that a crease joins are exactly the same length, once their allowances are counted.
 3. Pieces never overlap in a drawing, and pieces that only touch are never refused.
 4. A faulty carton gives no drawing, and its error gives the line and column of both declarations.
@@ -17,11 +18,13 @@
 
 ## Other rules
 - A width or a height is more than zero before its allowances. An allowance, an inset, a corner's
-  size and any value named `thickness` can't be negative. To shorten a piece, subtract in its formula.
+  size and any value named `thickness` can't be negative. To shorten a piece, subtract in its
+  formula.
 - A crease never adds length by itself. Only `allow` does, and only an allowance may follow it. One
   that's passed to a part by its bare name is still one.
 - A piece can't read its own `width` or `height`, and a part can't read those of a piece outside it.
-- A number that's written out or set may have any number of digits, until a formula computes with it.
+- A number that's written out or set may have any number of digits, until a formula computes with
+  it.
 - Something unused, such as a part or `thickness`, is no error and gets no warning. An unused part
   is checked for syntax alone.
 - One file is one carton. It needs at least one panel, and a chain of creases has to join every

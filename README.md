@@ -1,17 +1,30 @@
 # carton
 
-Turns a description of a folding carton into a flat outline for cutting. The drawing is an SVG at
-full size, in millimeters. Cuts are solid red, in the group `cuts`, and creases are dashed blue, in
-the group `creases`.
+This program turns a description of a folding carton into a flat outline for cutting from cardboard.
+You describe the walls, the flaps and the creases that join them, with sizes as formulas that can
+allow for the board's thickness, so one file makes a family of boxes. If two edges that fold
+together differ in length, or two pieces overlap, you get an error that points to both, and no
+drawing.
 
-    stet build    # writes tmp/main
+## Running it
+
+Run these commands in this folder. They build the program as tmp/main, draw a tuck end box into
+tmp/box.svg, and draw a longer tray for thicker board into tmp/tray.svg.
+
+    stet build
     tmp/main examples/tuck-end.carton -o tmp/box.svg
     tmp/main examples/tray.carton --set length=200 --set thickness=1.5 > tmp/tray.svg
 
-It exits with 1 for a fault in the carton, 2 for a bad command line or a file that can't be read,
-and 3 if the drawing can't be written.
+`-o` or `--out` names the drawing's file, and without it the drawing goes to standard output.
+`--set` gives one of the carton's parameters another value.
+
+The drawing is an SVG at full size, in millimeters. Cuts are solid red, in the group `cuts`, and
+creases are dashed blue, in the group `creases`. The program exits with 1 for a fault in the carton,
+2 for a bad command line or a file that can't be read, and 3 if the drawing can't be written.
 
 ## The language
+
+This is a whole carton. If you save it as box.carton, `tmp/main box.carton` prints its drawing.
 
     # A wall with a lid, which tucks in.
     param length = 80
@@ -42,9 +55,9 @@ and 3 if the drawing can't be written.
 
 A **formula** has decimals, names, `+ - * /`, parentheses, `min(…)` and `max(…)`, and is worked out
 exactly. Lengths are in millimeters. Declare each name before you use it. A part sees its own
-parameters, and the values and parts above it. Line breaks count as spaces, and `#` starts a comment.
-`lid.width` and `top.lid.height` are a piece's size with its allowances, wherever a crease could name
-that piece.
+parameters, and the values and parts above it. Line breaks count as spaces, and `#` starts a
+comment. `lid.width` and `top.lid.height` are a piece's size with its allowances, wherever a crease
+could name that piece.
 
 | Property | Meaning |
 |-|-|
@@ -57,10 +70,11 @@ The last three take one formula for both top corners, or `[left, right]`, where 
 alone. So `taper: [3, 0], round: [0, 5]` shapes each differently. A shaped flap usually folds at its
 bottom. Commas between properties are optional.
 
-An **edge** is `piece.top`, `.bottom`, `.left` or `.right`, as the piece is described and before it's
-turned. It's the straight part of that side, so a tapered side can't fold. `lid.top inset 2` leaves
-2 mm at each end out of the crease, and `inset [2, 5]` gives each end its own, starting with the left
-or the bottom one. The first panel lies upright, and every other piece is turned to meet its crease.
+An **edge** is `piece.top`, `.bottom`, `.left` or `.right`, as the piece is described and before
+it's turned. It's the straight part of that side, so a tapered side can't fold. `lid.top inset 2`
+leaves 2 mm at each end out of the crease, and `inset [2, 5]` gives each end its own, starting with
+the left or the bottom one. The first panel lies upright, and every other piece is turned to meet
+its crease.
 
 ## Cutouts and slits
 
@@ -88,7 +102,7 @@ what's left.
 
 This is one straight crease, at any slope. Its piece and its points are given as for a slit, and
 whatever lies beyond that outline is ignored. It joins no pieces, adds no allowance and moves
-nothing, though the page may need more places for it. The source calls it a *score*.
+nothing, though the page may need more places for it.
 
 Each is one path in `creases`, which starts at the end nearer `from`. They follow the creases that
 join pieces, in the order declared, with a part's where it's used. They may cross or meet other
@@ -108,10 +122,10 @@ it, since the ends of both can shift.
 
 ## Faults
 
-A crease's two edges have to be exactly as long as each other, with no tolerance, so one that's meant
-to be longer needs an `inset`. If they differ, the error gives the crease and both pieces. Pieces may
-touch but not overlap. If the example is saved as box.carton, and `back` loses one `fold`, there's no
-drawing:
+A crease's two edges have to be exactly as long as each other, with no tolerance, so one that's
+meant to be longer needs an `inset`. If they differ, the error gives the crease and both pieces.
+Pieces may touch but not overlap. If the example is saved as box.carton, and `back` loses one
+`fold`, there's no drawing:
 
     box.carton:14:1: error: this crease joins edges of different lengths, 80.25 mm and 80.5 mm
       | crease back.top to top.lid.bottom
@@ -137,10 +151,10 @@ Those two rules are judged on whole pieces, before anything is cut out. Then it'
   the cutouts that overlap or touch within the piece, even through each other, but not through
   slits.
 
-It's a fault if a crease inside a piece:
-- Has no length.
-- Never reaches inside its piece's outline. The error gives it and the piece.
-- Runs along another for a stretch inside their piece. The error gives both.
+A crease inside a piece has three faults of its own:
+- It has no length.
+- It never reaches inside its piece's outline. The error gives it and the piece.
+- It runs along another for a stretch inside their piece. The error gives both.
 
 If a character that isn't ASCII is found where something else was expected, the error also gives its
 code, as in `U+00A0` for a no-break space. If one cuts a word short, a note gives its place and
@@ -155,6 +169,24 @@ Passing any of these is a fault:
 - Each sum, difference, product or quotient in a formula may have 1,000 digits in its numerator and
   1,000 in its denominator, in lowest terms. The error gives its operator.
 - Uses of parts may nest 1,000 deep, and a formula's parentheses and minus signs 999 deep.
+
+Nothing else is limited, so a large pattern, or even a short file, can take a lot of time and
+memory. These figures are rough.
+- **Pieces.** Time grows with the square of their number. 1,000 take about half a second. 4,000 take
+  4 to 10 seconds if half of them are rounded, or 20 if all are.
+- **Parts.** 100,000 declarations expand in under a second, however deep they nest, but 32,768
+  joined panels then take 26 seconds to draw.
+- **Holes.** A panel with 900 round holes takes under a second, and one with 10,000 takes 10 seconds
+  and 1.2 GB. Round cutouts that all overlap each other are slower: 100 take 3 seconds, and 300 take
+  27.
+- **Slanted lines.** Those that cross make every number longer, so 500 flaps that each have a
+  different round notch in a taper take 400 MB. A panel with 10,000 creases inside it, all at
+  different slopes, takes about a second. With 50,000, it takes 24 seconds and 1.9 GB.
+- **Holes and slanted lines together.** Many holes with slanted slits or creases cost far more than
+  either alone. 900 round holes, each with a slit at its own angle, take 3 seconds and 1.6 GB.
+- **Denominators.** Different ones multiply, and their common denominator has no limit. 128 widths
+  that each have their own, of nearly 1,000 digits, take 15 seconds and 570 MB, and that grows with
+  more than the square of their number.
 
 ## What's proved, and what's tested
 
@@ -194,41 +226,37 @@ carton that's drawn, and not that a good one always is, or that nothing crashes.
   stops if that isn't so.
 
 **Only tested:**
-- Reading the file and `--set`, working out formulas, expanding parts, and the limits on both.
-- That no piece, crease, cutout, slit, allowance, corner or inset is lost on the way, and that each
-  gets the pieces and sides that you named.
-- The slanted and rounded edges of an outline, that it has no other edges, and that it's convex.
-- That the first panel lies upright.
-- That each cutout and slit has the size and place that you gave it, and reaches inside its piece.
-- That only what you cut out falls away: tracing the border that's left, and counting its bits.
-- That a crease inside a piece has some length and reaches inside it, and that it moves no cut and
-  doesn't resize the page.
-- That a good carton is accepted, such as one whose pieces only touch, and that a loose piece isn't.
-- What errors say, and their lines and columns, including what is blamed for a break.
-- Writing the SVG: that each line is in the right group, joining cuts into paths, putting the inner
-  ones first, the page, and turning lengths into decimals that keep different points apart.
+- The file and `--set` are read, formulas are worked out and parts are expanded as described above,
+  and the limits hold.
+- No piece, crease, cutout, slit, allowance, corner or inset is lost on the way, and each gets the
+  pieces and sides that you named.
+- An outline has the right slanted and rounded edges and no others, and it's convex.
+- The first panel lies upright.
+- Each cutout and slit has the size and place that you gave it, and reaches inside its piece.
+- Only what you cut out falls away. That covers tracing the border that's left, and counting its
+  bits.
+- A crease inside a piece has some length and reaches inside it. It moves no cut, and doesn't resize
+  the page.
+- A good carton is accepted, such as one whose pieces only touch, and one with a loose piece isn't.
+- Errors have the right words, lines and columns, and blame the right cutout or slit for a break.
+- The SVG has each line in the right group, with the cuts joined into paths and the inner ones
+  first. Its page is the right size, and its decimals keep different points apart.
 
-Four models follow generated cartons from their text to the SVG or the error. src/rectangle_model.tests draws
-rectangles on squared paper. src/shaped_model.tests adds tapers, chamfers, rounds, parts, loops and
-fractions of a millimeter. It checks the declarations that are named for an overlap, a mismatch, a
-loop that doesn't close and a repeated crease. src/feature_model.tests has cutouts without rounds,
-and level, upright and diagonal slits, with their faults and the order of the cuts.
-src/score_model.tests has creases at any slope inside a tapered flap, with their faults. A fifth
-model, src/slanted_model.tests, checks one piece's border and bits at any slope.
-src/rounding.tests reads generated drawings back, and compares them with their exact lines.
+Besides fixed cases, the tests compare the program with five models, on generated input. Each model
+has geometry of its own. The first four follow a carton from its text to the SVG or the error.
+- src/rectangle_model.tests draws rectangles on squared paper.
+- src/shaped_model.tests adds tapers, chamfers, rounds, parts, loops and fractions of a millimeter.
+  It checks the declarations that are named for an overlap, a mismatch, a loop that doesn't close
+  and a repeated crease.
+- src/feature_model.tests has cutouts without rounds, and level, upright and diagonal slits, with
+  their faults and the order of the cuts.
+- src/score_model.tests has creases at any slope inside a tapered flap, with their faults.
+- src/slanted_model.tests checks one piece's border and bits, for cutouts and slits at any slope.
 
-The terms that the claims use are in src/measures.stet, src/step.stet, src/layout.stet,
-src/incidence.stet and src/clip.stet, and the lemmas are in src/proofs/.
+src/rounding.tests reads generated drawings back, and compares them with their exact lines. The
+scripts in test/ run the built program, mostly on very large cartons.
 
-Time grows with the square of the number of pieces: 1,000 take about half a second, and 4,000 take
-about 4 seconds if half of them are rounded, or 20 if all are. A panel with 900 round holes takes
-under a second, and one with 10,000 takes 10 seconds and 1.2 GB. Round cutouts that all overlap each
-other are slower: 100 take 3 seconds, and 300 take 27. Slanted lines that cross make every number
-longer, so 500 flaps that each have a different round notch in a taper take 400 MB. A panel with
-10,000 creases inside it, all at different slopes, takes about a second. With 50,000, it takes 24
-seconds and 1.9 GB.
-
-A short file can still be slow within the limits. 100,000 declarations expand in under a second,
-however deep they nest, but 32,768 joined panels then take 26 seconds to draw. And different
-denominators multiply: 128 widths that each have their own, of nearly 1,000 digits, take 15 seconds
-and 570 MB, and that grows with more than the square of their number.
+`stet prove` checks the proofs, and `stet test --scripts` runs the tests. To read the source, start
+at src/carton.stet, which says what it calls each kind of crease and point. The terms that the
+claims use are mostly in src/measures.stet, src/step.stet, src/layout.stet, src/incidence.stet,
+src/clip.stet and src/clearance.stet, and the lemmas are in src/proofs/.
